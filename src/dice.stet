@@ -1,0 +1,31 @@
+// All of the game's chance. Each purpose has its own dice for each week, so a roll that's made or
+// skipped in one place never shifts the rolls in another.
+import random { Rng }
+import ./calendar { Week, Weekday, weeks_in_year }
+
+pub type Seed = Int where it >= 0
+
+pub type Purpose = fine_spell | skies | forecast | arrivals | winter | commute(Weekday)
+
+const purpose_count = 10
+
+table slot(purpose: Purpose) -> Int {
+  :fine_spell       => 0
+  :skies            => 1
+  :forecast         => 2
+  :arrivals         => 3
+  :winter           => 4
+  :commute(weekday) => 5 + Int(weekday)
+}
+
+pub fn for_week(seed: Seed, week: Week, purpose: Purpose) -> Rng {
+  random.stream(seed, (week.year * weeks_in_year + week.number) * purpose_count + slot(purpose))
+}
+
+pub fn roll(edit rng: Rng, percent: Int) -> Bool { rng.below(100) < percent }
+
+pub fn pick<T: Copy>(edit rng: Rng, choices: [T]) -> T {
+  require not choices.is_empty()
+
+  choices[rng.below(choices.size)]
+}
