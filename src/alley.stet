@@ -1,0 +1,173 @@
+// The forty regulars, and what the weather teaches them.
+import random { Rng }
+import ./calendar { Date, Week, first_week }
+import ./cast { Confidence, Person, full_confidence }
+import ./dice { Seed }
+import ./history { Crowd, Encounter, HabitId, History, Hour, Part, Scene, Side }
+import ./umbrella { Stance, Tilt, Umbrella, fit }
+import ./weather { Day, Weather }
+
+pub const regular_count = 40
+
+// From this confidence up, people are copied by those they soak.
+pub const confident = 6
+
+// Someone who has just been soaked may read the wall if their confidence is this low or lower.
+const shaken = 2
+const chalk_reading_chance = 35
+
+const confidence_from_chalk = 3
+const confidence_from_copying = 2
+
+pub type Train = early | late
+
+pub data Regular { person: Person, train: Train, confidence: Confidence }
+
+pub fn Regular.is_confident(self) -> Bool { @confidence >= confident }
+pub fn Regular.umbrella(self) -> Umbrella { :ordinary }
+
+fn Regular.is_in(self, crowd: Crowd) -> Bool {
+  match crowd {
+    :early => @train == :early
+    :late => @train == :late
+    :mixed => true
+  }
+}
+
+pub type Alley {
+  seed: Seed,
+  pub readonly regulars: List<Regular>,
+  pub readonly history: History,
+  pub readonly chalk: Tilt? = none,
+}
+  claim @regulars.size == regular_count
+
+// Each train leans toward one side, and they're opposite sides, but many people do something else.
+pub fn Alley.new(seed: Seed) -> Alley {
+  var rng = dice.for_week(seed, first_week, :arrivals)
+  var history = History.new(), regulars = List<Regular>()
+  sides = dice.pick<[Tilt; 2]>(edit rng, [[:left, :right], [:right, :left]])
+  for seat in 0..regular_count {
+    train: Train = if seat < regular_count / 2 { :early } else { :late }
+    tilt = if dice.roll(edit rng, 50) { sides[Int(train)] } else { dice.pick(edit rng, Tilt.all) }
+    regulars.push(newcomer(edit history, Person.all[seat], train, tilt, first_week))
+  }
+
+  Alley { seed, regulars, history }
+}
+
+fn newcomer(
+  edit history: History,
+  person: Person,
+  train: Train,
+  tilt: Tilt,
+  week: Week,
+) -> Regular {
+  history.arrive(person, tilt, week)
+  Regular { person, train, confidence: person.temper.first_confidence }
+}
+
+pub fn Alley.seat_of(self, person: Person) -> Size? {
+  @regulars.find_where(regular => regular.person == person)
+}
+
+// How many of a crowd have this habit.
+pub fn Alley.following(self, tilt: Tilt, crowd: Crowd = :mixed) -> Int {
+  @regulars.count(regular => regular.is_in(crowd) and @history.tilt_of(regular.person) == tilt)
+}
+
+pub fn Alley.commonest_tilt(self, crowd: Crowd = :mixed) -> Tilt {
+  Tilt.all.max_by(tilt => @following(tilt, crowd)) else panic("there are four tilts")
+}
+
+pub fn Alley.pass_week(edit self, week: Week, weather: Weather) {
+  for day in weather.days { @pass_day(week, day) }
+}
+
+fn Alley.pass_day(edit self, week: Week, day: Day) {
+  claim if day.sky == :dry { identical(self, old self) }
+
+  var rng = dice.for_week(@seed, week, :commute(day.weekday))
+  date = Date { week, weekday: day.weekday }
+  crowds: List<Crowd> = if day.is_delayed { [:mixed] } else { [:early, :late] }
+
+  // The walking orders are drawn first, so that who meets whom doesn't depend on who got wet.
+  orders = List.filled_by(day.sky.wet_rushes, _ => walking_order(edit rng))
+  for rush, order in orders {
+    for crowd in crowds {
+      @walk(Scene { date, hour: Hour.all[rush], crowd, chalk: @chalk }, order, edit rng)
+    }
+  }
+}
+
+fn walking_order(edit rng: Rng) -> List<Int> {
+  var seats = List.filled_by(regular_count, seat => seat)
+  rng.shuffle(edit seats)
+  seats
+}
+
+// Sends a crowd through the alley in pairs. If there's one left over, they have it to themselves.
+fn Alley.walk(edit self, scene: Scene, order: [Int], edit rng: Rng) {
+  walkers = order.map(seat => @regulars[seat]).filter(regular => regular.is_in(scene.crowd))
+  start = @history.encounters.size
+  for pair in walkers.chunks(2) {
+    [a, b] = pair else continue
+    @history.meet(scene, (a.person, a.umbrella()), (b.person, b.umbrella()))
+  }
+
+  var successes = List<Part>(), soakings = List<Part>()
+  for id in start..@history.encounters.size {
+    parts = [Part { encounter: id, side: :first }, Part { encounter: id, side: :second }]
+    encounter = @history.encounters[id]
+    if not encounter.is_dry {
+      soakings.extend(parts)
+    } else if habits_worked(encounter) {
+      successes.extend(parts)
+    }
+  }
+
+  for success in successes {
+    edit regular = @regulars[@seat_in(success)]
+    regular.confidence = min(regular.confidence + 1, full_confidence)
+  }
+
+  for soaking in soakings {
+    soaker = @history.walker(soaking.opposite()).person
+    looked_sure = walkers.any(walker => walker.person == soaker and walker.is_confident())
+    example = if looked_sure or successes.is_empty() {
+      soaking.opposite()
+    } else {
+      dice.pick(edit rng, successes)
+    }
+
+    glances_at_wall = dice.roll(edit rng, chalk_reading_chance)
+    @recover(soaking, example, reads_chalk: glances_at_wall and scene.chalk is not none)
+  }
+}
+
+// A pass that took a narrow umbrella teaches nobody anything.
+pub fn habits_worked(encounter: Encounter) -> Bool {
+  fit(
+    Stance { ..encounter.first.stance, umbrella: :ordinary },
+    Stance { ..encounter.second.stance, umbrella: :ordinary },
+  )
+}
+
+// A soaking costs confidence. Someone shaken may follow the wall, and someone who has no confidence
+// left copies the example. Either may only confirm the habit that they have.
+fn Alley.recover(edit self, soaking: Part, example: Part, reads_chalk: Bool) {
+  tilt = @history.walker(soaking).stance.tilt
+  edit regular = @regulars[@seat_in(soaking)]
+  regular.confidence = max(regular.confidence - regular.person.temper.shock, 0)
+  if reads_chalk and regular.confidence <= shaken {
+    regular.confidence = confidence_from_chalk
+    if @chalk != tilt { @history.follow_chalk(soaking) }
+  } else if regular.confidence == 0 {
+    regular.confidence = confidence_from_copying
+    if @history.walker(example).stance.tilt != tilt { @history.imitate(soaking, example) }
+  }
+}
+
+fn Alley.seat_in(self, part: Part) -> Size {
+  @seat_of(@history.walker(part).person) else panic("only regulars walk the alley")
+}

@@ -1,0 +1,67 @@
+import ./weather { Forecast, Sky }
+
+fn week_of(sky: Sky, is_delayed: Bool = false) -> Weather {
+  forecast = Forecast { outlook: :wet, warns_of_delays: false }
+  Weather { days: [Day { weekday: :monday, sky, is_delayed }], forecast }
+}
+
+fn Alley.endure(edit self, weather: Weather, weeks: Int) {
+  for number in 0..weeks { @pass_week(Week { year: 1, number }, weather) }
+}
+
+fn Alley.regular(self, person: Person) -> Regular {
+  @regulars[@seat_of(person) else panic("the test names a regular")]
+}
+
+// Has two people meet alone, and returns each one's tilt and confidence afterward.
+fn meeting(a: (Person, Tilt, Confidence), b: (Person, Tilt, Confidence)) -> List<(Tilt, Int)> {
+  var alley = Alley.new(1), rng = random.new(1), seats = List<Int>()
+  for (person, tilt, confidence) in [a, b] {
+    alley.history.arrive(person, tilt, first_week)
+    alley.regulars[Int(person)].confidence = confidence
+    seats.push(Int(person))
+  }
+
+  date = Date { week: first_week, weekday: :monday }
+  alley.walk(Scene { date, hour: :morning, crowd: :mixed, chalk: none }, seats, edit rng)
+  [a.0, b.0].map(person => (alley.history.tilt_of(person), Int(alley.regular(person).confidence)))
+}
+
+test "people keep what worked, and grow surer of it" {
+  expect meeting((:kit, :left, 0), (:sam, :left, 9)) == [(:left, 1), (:left, 9)]
+}
+
+test "a soaking shakes the pliable more than the stubborn" {
+  expect meeting((:cleo, :left, 9), (:nadia, :right, 9)) == [(:left, 5), (:right, 7)]
+}
+
+test "someone who has no confidence left copies another" {
+  expect meeting((:kit, :left, 3), (:sam, :right, 9)) == [(:right, 2), (:right, 6)]
+}
+
+test "everyone meets one of their own crowd in each wet rush hour" (seed: Seed) {
+  var alley = Alley.new(seed)
+  alley.endure(week_of(:downpour), 1)
+  encounters = alley.history.encounters
+  expect encounters.size == 40
+  expect encounters.all(
+    e => alley.regular(e.first.person).train == alley.regular(e.second.person).train
+  )
+  for hour in Hour.all {
+    rush = encounters.filter(e => e.scene.hour == hour)
+    expect Set.of(rush.map(e => e.first.person) + rush.map(e => e.second.person)).size == 40
+  }
+}
+
+test "the crowds settle on opposite sides, until a delay mixes them" {
+  var alley = Alley.new(1)
+  alley.endure(week_of(:downpour), 20)
+  early = alley.commonest_tilt(:early)
+  late = alley.commonest_tilt(:late)
+  expect early != late
+    and alley.following(early, :early) >= 18
+    and alley.following(late, :late) >= 18
+
+  alley.endure(week_of(:showers, is_delayed: true), 1)
+  expect alley.history.encounters.last_items(20).count(encounter => not encounter.is_dry) >= 6
+}
