@@ -1,9 +1,9 @@
 // The forty regulars, and what the weather teaches them.
 import random { Rng }
-import ./calendar { Date, Week, first_week }
+import ./calendar { Date, Week, first_week, weeks_in_month }
 import ./cast { Confidence, Person, full_confidence }
 import ./dice { Seed }
-import ./history { Crowd, Encounter, HabitId, History, Hour, Part, Scene, Side }
+import ./history { Crowd, Encounter, HabitId, History, Hour, Lull, Part, Scene }
 import ./umbrella { Stance, Tilt, Umbrella, fit }
 import ./weather { Day, Weather }
 
@@ -19,9 +19,19 @@ const chalk_reading_chance = 35
 const confidence_from_chalk = 3
 const confidence_from_copying = 2
 
+// The chance that a habit which ends the year at full confidence becomes someone's old way.
+const rooting_chance = 50
+
+pub const strangers_each_spring = 10
+
 pub type Train = early | late
 
-pub data Regular { person: Person, train: Train, confidence: Confidence }
+pub data Regular {
+  person: Person,
+  train: Train,
+  confidence: Confidence,
+  old_way: HabitId,  // what they go back to when they forget
+}
 
 pub fn Regular.is_confident(self) -> Bool { @confidence >= confident }
 pub fn Regular.umbrella(self) -> Umbrella { :ordinary }
@@ -39,6 +49,8 @@ pub type Alley {
   pub readonly regulars: List<Regular>,
   pub readonly history: History,
   pub readonly chalk: Tilt? = none,
+  pub readonly dry_weeks: Int = 0,  // in a row, up to now
+  elsewhere: List<Person>,          // in the order that they'll come
 }
   claim @regulars.size == regular_count
 
@@ -53,7 +65,7 @@ pub fn Alley.new(seed: Seed) -> Alley {
     regulars.push(newcomer(edit history, Person.all[seat], train, tilt, first_week))
   }
 
-  Alley { seed, regulars, history }
+  Alley { seed, regulars, history, elsewhere: Person.all[regular_count..] }
 }
 
 fn newcomer(
@@ -64,7 +76,8 @@ fn newcomer(
   week: Week,
 ) -> Regular {
   history.arrive(person, tilt, week)
-  Regular { person, train, confidence: person.temper.first_confidence }
+  confidence = person.temper.first_confidence
+  Regular { person, train, confidence, old_way: history.habit_of(person) }
 }
 
 pub fn Alley.seat_of(self, person: Person) -> Size? {
@@ -81,7 +94,17 @@ pub fn Alley.commonest_tilt(self, crowd: Crowd = :mixed) -> Tilt {
 }
 
 pub fn Alley.pass_week(edit self, week: Week, weather: Weather) {
-  for day in weather.days { @pass_day(week, day) }
+  // Without rain nobody meets, and nobody learns.
+  claim if weather.is_dry() {
+    History.meet never called and History.imitate never called and History.follow_chalk never called
+  }
+
+  if weather.is_dry() {
+    @forget(week)
+  } else {
+    @dry_weeks = 0
+    for day in weather.days { @pass_day(week, day) }
+  }
 }
 
 fn Alley.pass_day(edit self, week: Week, day: Day) {
@@ -170,4 +193,70 @@ fn Alley.recover(edit self, soaking: Part, example: Part, reads_chalk: Bool) {
 
 fn Alley.seat_in(self, part: Part) -> Size {
   @seat_of(@history.walker(part).person) else panic("only regulars walk the alley")
+}
+
+fn Alley.forget(edit self, week: Week) {
+  @dry_weeks += 1
+  for edit regular in @regulars {
+    regular.confidence = faded(regular.confidence, @dry_weeks)
+    if regular.confidence == 0 { go_back(edit @history, regular, week, :dry_spell) }
+  }
+}
+
+// Each dry week in a row costs more confidence than the one before.
+fn faded(confidence: Confidence, dry_weeks: Int) -> Confidence {
+  require dry_weeks >= 1
+
+  max(confidence - dry_weeks, 0)
+}
+
+pub proof fn no_confidence_outlasts_a_dry_month(confidence: Confidence) {
+  claim faded(faded(faded(faded(confidence, 1), 2), 3), weeks_in_month) == 0
+}
+
+fn go_back(edit history: History, regular: Regular, week: Week, after: Lull) {
+  if history.tilt_of(regular.person) != history.habits[regular.old_way].tilt {
+    history.resume(regular.old_way, week, after)
+  }
+}
+
+// What changed between November and March.
+pub data Spring {
+  rooted: List<Person>,  // those who stayed, and whose new habit is now their old way
+  leavers: List<Person>,
+  strangers: List<Person>,
+  train: Train,
+  tilt: Tilt,  // the strangers' custom
+}
+
+// Strangers take the place of half of one train. They always come from somewhere that tilts the
+// other way, or one good year would settle the alley for ever.
+pub fn Alley.pass_winter(edit self, march: Week) -> Spring {
+  var rng = dice.for_week(@seed, march, :arrivals)
+  train = dice.pick(edit rng, Train.all)
+  tilt: Tilt = if @following(:left) >= @following(:right) { :right } else { :left }
+  riders = @regulars.filter(regular => regular.train == train).map(regular => regular.person)
+  leavers = rng.sample(riders, strangers_each_spring)
+  strangers = copy @elsewhere[..strangers_each_spring]
+  @elsewhere = @elsewhere[strangers_each_spring..] + leavers
+
+  var roots = dice.for_week(@seed, march, :winter), rooted = List<Person>()
+  for edit regular in @regulars {
+    takes_root = dice.roll(edit roots, rooting_chance) and regular.confidence == full_confidence
+    if leavers.find(regular.person) is some(place) {
+      regular = newcomer(edit @history, strangers[place], train, tilt, march)
+      continue
+    }
+
+    if takes_root and @history.tilt_of(regular.person) != @history.habits[regular.old_way].tilt {
+      regular.old_way = @history.habit_of(regular.person)
+      rooted.push(regular.person)
+    }
+
+    go_back(edit @history, regular, march, :winter)
+    regular.confidence = regular.person.temper.first_confidence
+  }
+
+  @dry_weeks = 0
+  Spring { rooted, leavers, strangers, train, tilt }
 }

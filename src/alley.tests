@@ -65,3 +65,57 @@ test "the crowds settle on opposite sides, until a delay mixes them" {
   alley.endure(week_of(:showers, is_delayed: true), 1)
   expect alley.history.encounters.last_items(20).count(encounter => not encounter.is_dry) >= 6
 }
+
+fn Alley.tilts(self) -> List<Tilt> { @regulars.map(regular => @history.tilt_of(regular.person)) }
+
+test "a dry month sends everyone back to their old ways" (seed: Seed) {
+  var alley = Alley.new(seed)
+  old_ways = alley.tilts()
+  alley.endure(week_of(:downpour), 10)
+  expect alley.tilts() != old_ways
+
+  alley.endure(week_of(:dry), 4)
+  expect alley.tilts() == old_ways
+}
+
+test "one shower starts the count of dry weeks again" {
+  var alley = Alley.new(1)
+  alley.endure(week_of(:downpour), 20)
+  settled = alley.tilts()
+  alley.endure(week_of(:dry), 2)
+  alley.endure(week_of(:showers), 1)
+  alley.endure(week_of(:dry), 2)
+  expect alley.tilts() == settled
+}
+
+test "over the winter, a new habit takes root or is forgotten" {
+  var alley = Alley.new(1)
+  old_ways = alley.tilts()
+  alley.endure(week_of(:downpour), 20)
+  settled = alley.tilts()
+  spring = alley.pass_winter(Week { year: 2, number: 0 })
+  expect not spring.rooted.is_empty()
+  for seat, regular in alley.regulars {
+    expected = if spring.strangers.has(regular.person) {
+      spring.tilt
+    } else if spring.rooted.has(regular.person) {
+      settled[seat]
+    } else {
+      old_ways[seat]
+    }
+
+    expect alley.tilts()[seat] == expected
+  }
+}
+
+test "each spring ten strangers come, and there are still forty different regulars" (seed: Seed) {
+  var alley = Alley.new(seed)
+  for year in 2..10 {
+    before = alley.regulars.map(regular => regular.person)
+    spring = alley.pass_winter(Week { year, number: 0 })
+    after = alley.regulars.map(regular => regular.person)
+    expect Set.of(after).size == 40 and spring.strangers.size == 10
+    expect Set.of(after).difference(Set.of(before)) == Set.of(spring.strangers)
+    expect Set.of(before).difference(Set.of(after)) == Set.of(spring.leavers)
+  }
+}
