@@ -36,7 +36,7 @@ pub data Regular {
 pub fn Regular.is_confident(self) -> Bool { @confidence >= confident }
 pub fn Regular.umbrella(self) -> Umbrella { :ordinary }
 
-fn Regular.is_in(self, crowd: Crowd) -> Bool {
+pub fn Regular.is_in(self, crowd: Crowd) -> Bool {
   match crowd {
     :early => @train == :early
     :late => @train == :late

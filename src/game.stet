@@ -1,0 +1,73 @@
+// A warden's term, one week at a time.
+import ./alley { Alley, Spring }
+import ./calendar { Week, Year, first_week }
+import ./dice { Seed }
+import ./history { EncounterId, HabitId }
+import ./weather
+import ./weather { Forecast, Weather }
+
+// After November the game rests in `year_end`, or for good in `retired`.
+pub type Stage = tending | year_end | retired
+
+pub type Game {
+  pub readonly seed: Seed,
+  pub readonly last_year: Year,
+  pub readonly week: Week = first_week,
+  pub readonly stage: Stage = :tending,
+  pub readonly alley: Alley,
+}
+  claim every method { @seed == old @seed }
+
+// A week that has just been played, and where its part of the history begins.
+pub data WeekLog {
+  week: Week,
+  weather: Weather,
+  first_encounter: EncounterId,
+  first_habit: HabitId,
+}
+
+pub fn Game.new(seed: Seed, years: Year) -> Game {
+  Game { seed, last_year: years, alley: Alley.new(seed) }
+}
+
+pub fn Game.forecast(self) -> Forecast {
+  claim result == weather.of_week(@seed, @week).forecast
+
+  weather.of_week(@seed, @week).forecast
+}
+
+pub fn Game.play_week(edit self) -> WeekLog {
+  require @stage == :tending
+
+  // The weather that the alley gets, and that's reported, comes from the seed and the week alone.
+  claim result.week == old @week and result.weather == weather.of_week(@seed, old @week)
+  claim before Alley.pass_week(_, week, skies) {
+    week == old @week and skies == weather.of_week(old @seed, week)
+  }
+
+  claim @week == if (old @week).is_last_of_year() { old @week } else { (old @week).next() }
+
+  log = WeekLog {
+    week: @week,
+    weather: weather.of_week(@seed, @week),
+    first_encounter: @alley.history.encounters.size,
+    first_habit: @alley.history.habits.size,
+  }
+
+  @alley.pass_week(log.week, log.weather)
+  if @week.is_last_of_year() {
+    @stage = if @week.year == @last_year { :retired } else { :year_end }
+  } else {
+    @week = @week.next()
+  }
+
+  log
+}
+
+pub fn Game.pass_winter(edit self) -> Spring {
+  require @stage == :year_end
+
+  @week = @week.next()
+  @stage = :tending
+  @alley.pass_winter(@week)
+}

@@ -1,0 +1,54 @@
+// Answers each line that the player types.
+import ./commands
+import ./commands { Weeks }
+import ./diary
+import ./game { Game }
+import ./page { Page }
+
+pub fn opening(game: Game) -> Page {
+  var page = Page.new()
+  diary.welcome(edit page, game)
+  diary.outlook(edit page, game)
+  page
+}
+
+// Returns none if the player is leaving.
+pub fn answer(edit game: Game, line: Str) -> Page? {
+  var page = Page.new()
+  command = commands.parse(line) catch mistake {
+    page.say(mistake.advice)
+    return page
+  }
+
+  match command {
+    :next(weeks) => advance(edit page, edit game, weeks)
+    :look => show_state(edit page, game)
+    :help => for row in commands.help.lines() { page.line(row) }
+    :quit => return none
+  }
+
+  page
+}
+
+// Stops early for the big rains and for the year's end, so that neither is missed.
+fn advance(edit page: Page, edit game: Game, weeks: Weeks) {
+  match game.stage {
+    :tending => for _ in 0..weeks {
+      log = game.play_week()
+      diary.week(edit page, game.alley, log)
+      if game.stage != :tending or game.week.weeks_to_big_rains() == 0 { break }
+    }
+    :year_end => diary.spring(edit page, game.pass_winter())
+    :retired => {}
+  }
+
+  show_state(edit page, game)
+}
+
+fn show_state(edit page: Page, game: Game) {
+  match game.stage {
+    :tending => diary.outlook(edit page, game)
+    :year_end => page.say("The year is over. Press Enter when you're ready for spring.")
+    :retired => page.say("Your term is over. Type \"quit\" when you're ready to go.")
+  }
+}
