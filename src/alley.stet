@@ -23,6 +23,8 @@ const confidence_from_copying = 2
 const rooting_chance = 50
 
 pub const strangers_each_spring = 10
+pub const loan_weeks = 2
+pub const persuasion_weeks = 4
 
 pub type Train = early | late
 
@@ -30,16 +32,25 @@ pub data Regular {
   person: Person,
   train: Train,
   confidence: Confidence,
-  old_way: HabitId,  // what they go back to when they forget
+  old_way: HabitId,        // what they go back to when they forget
+  narrow_weeks: Size = 0,  // left of a loan
+  early_weeks: Size = 0,   // left of a promise to take the early train
 }
 
 pub fn Regular.is_confident(self) -> Bool { @confidence >= confident }
-pub fn Regular.umbrella(self) -> Umbrella { :ordinary }
+
+pub fn Regular.umbrella(self) -> Umbrella {
+  if @narrow_weeks > 0 { :narrow } else { :ordinary }
+}
+
+pub fn Regular.present_train(self) -> Train {
+  if @early_weeks > 0 { :early } else { @train }
+}
 
 pub fn Regular.is_in(self, crowd: Crowd) -> Bool {
   match crowd {
-    :early => @train == :early
-    :late => @train == :late
+    :early => @present_train() == :early
+    :late => @present_train() == :late
     :mixed => true
   }
 }
@@ -93,6 +104,18 @@ pub fn Alley.commonest_tilt(self, crowd: Crowd = :mixed) -> Tilt {
   Tilt.all.max_by(tilt => @following(tilt, crowd)) else panic("there are four tilts")
 }
 
+pub fn Alley.lend(edit self, person: Person) { @regular(person).narrow_weeks = loan_weeks }
+
+pub fn Alley.send_early(edit self, person: Person) {
+  @regular(person).early_weeks = persuasion_weeks
+}
+
+pub fn Alley.write_on_wall(edit self, tilt: Tilt) { @chalk = tilt }
+
+fn Alley.regular(self, person: Person) -> edit Regular {
+  @regulars[@seat_of(person) else panic("only regulars walk the alley")]
+}
+
 pub fn Alley.pass_week(edit self, week: Week, weather: Weather) {
   // Without rain nobody meets, and nobody learns.
   claim if weather.is_dry() {
@@ -104,6 +127,12 @@ pub fn Alley.pass_week(edit self, week: Week, weather: Weather) {
   } else {
     @dry_weeks = 0
     for day in weather.days { @pass_day(week, day) }
+  }
+
+  @chalk = none
+  for edit regular in @regulars {
+    if regular.narrow_weeks > 0 { regular.narrow_weeks -= 1 }
+    if regular.early_weeks > 0 { regular.early_weeks -= 1 }
   }
 }
 
@@ -150,7 +179,7 @@ fn Alley.walk(edit self, scene: Scene, order: [Int], edit rng: Rng) {
   }
 
   for success in successes {
-    edit regular = @regulars[@seat_in(success)]
+    edit regular = @regular(@history.walker(success).person)
     regular.confidence = min(regular.confidence + 1, full_confidence)
   }
 
@@ -179,20 +208,18 @@ pub fn habits_worked(encounter: Encounter) -> Bool {
 // A soaking costs confidence. Someone shaken may follow the wall, and someone who has no confidence
 // left copies the example. Either may only confirm the habit that they have.
 fn Alley.recover(edit self, soaking: Part, example: Part, reads_chalk: Bool) {
-  tilt = @history.walker(soaking).stance.tilt
-  edit regular = @regulars[@seat_in(soaking)]
-  regular.confidence = max(regular.confidence - regular.person.temper.shock, 0)
-  if reads_chalk and regular.confidence <= shaken {
-    regular.confidence = confidence_from_chalk
+  person = @history.walker(soaking).person
+  tilt = @history.tilt_of(person)
+  var confidence = max(@regular(person).confidence - person.temper.shock, 0)
+  if reads_chalk and confidence <= shaken {
+    confidence = confidence_from_chalk
     if @chalk != tilt { @history.follow_chalk(soaking) }
-  } else if regular.confidence == 0 {
-    regular.confidence = confidence_from_copying
+  } else if confidence == 0 {
+    confidence = confidence_from_copying
     if @history.walker(example).stance.tilt != tilt { @history.imitate(soaking, example) }
   }
-}
 
-fn Alley.seat_in(self, part: Part) -> Size {
-  @seat_of(@history.walker(part).person) else panic("only regulars walk the alley")
+  @regular(person).confidence = confidence
 }
 
 fn Alley.forget(edit self, week: Week) {
@@ -255,6 +282,8 @@ pub fn Alley.pass_winter(edit self, march: Week) -> Spring {
 
     go_back(edit @history, regular, march, :winter)
     regular.confidence = regular.person.temper.first_confidence
+    regular.narrow_weeks = 0
+    regular.early_weeks = 0
   }
 
   @dry_weeks = 0

@@ -9,10 +9,6 @@ fn Alley.endure(edit self, weather: Weather, weeks: Int) {
   for number in 0..weeks { @pass_week(Week { year: 1, number }, weather) }
 }
 
-fn Alley.regular(self, person: Person) -> Regular {
-  @regulars[@seat_of(person) else panic("the test names a regular")]
-}
-
 // Has two people meet alone, and returns each one's tilt and confidence afterward.
 fn meeting(a: (Person, Tilt, Confidence), b: (Person, Tilt, Confidence)) -> List<(Tilt, Int)> {
   var alley = Alley.new(1), rng = random.new(1), seats = List<Int>()
@@ -118,4 +114,42 @@ test "each spring ten strangers come, and there are still forty different regula
     expect Set.of(after).difference(Set.of(before)) == Set.of(spring.strangers)
     expect Set.of(before).difference(Set.of(after)) == Set.of(spring.leavers)
   }
+}
+
+test "a narrow umbrella keeps everyone dry for two weeks, and isn't a lesson" {
+  var alley = Alley.new(1)
+  before = alley.tilts()
+  for person in Person.all[..40] { alley.lend(person) }
+  alley.endure(week_of(:downpour), 2)
+  expect alley.history.encounters.all(encounter => encounter.is_dry) and alley.tilts() == before
+  for regular in alley.regulars {
+    earned = alley.history.encounters.count(
+      encounter => habits_worked(encounter)
+        and [encounter.first.person, encounter.second.person].has(regular.person)
+    )
+    expect regular.confidence == min(regular.person.temper.first_confidence + earned, 9)
+  }
+
+  alley.endure(week_of(:downpour), 1)
+  expect alley.history.encounters.any(encounter => not encounter.is_dry)
+}
+
+test "someone who's persuaded walks with the early crowd for four weeks" {
+  var alley = Alley.new(1)
+  alley.send_early(:vera)
+  alley.send_early(:zora)
+  alley.endure(week_of(:showers), 5)
+  veras = alley.history.encounters.filter(e => e.first.person == :vera or e.second.person == :vera)
+  expect veras.map(encounter => encounter.scene.crowd) == [:early, :early, :early, :early, :late]
+}
+
+test "chalk is read in the rain, and only in its own week" {
+  var alley = Alley.new(1)
+  alley.write_on_wall(:duck)
+  alley.endure(week_of(each(:dry, :downpour)), 1)
+  readers = alley.history.habits.count(habit => habit.source is :chalked(_))
+  expect (readers > 0) == (alley.dry_weeks == 0)
+
+  alley.endure(week_of(:downpour), 1)
+  expect alley.history.habits.count(habit => habit.source is :chalked(_)) == readers
 }

@@ -1,19 +1,31 @@
 // Turns a typed line into a command.
+import ./alley { loan_weeks, persuasion_weeks }
+import ./cast { Person }
+import ./umbrella { Tilt }
+import ./warden { Order, allowance, chalk_price, lending_price, persuasion_price, purse_size }
 
 pub type Weeks = Int where it >= 1
 
-pub type Command = next(Weeks) | look | help | quit
+pub type Command = next(Weeks) | orders(List<Order>) | people | look | help | quit
 
 pub table Mistake | advice: Str {
   unknown         | "I didn't follow that. Type \"help\" for what a warden can do."
   weeks           | "Say how many weeks, as in \"next 4\"."
+  tilt            | "Chalk one of left, right, lift or duck, as in \"chalk left\"."
+  name            | "Name a regular. Type \"people\" to see them all."
 }
 
 pub fn parse(line: Str) -> Command {
-  lowered = line.lower_ascii()
-  match lowered.words().list() {
+  lowered = line.lower_ascii().replace(",", " ")
+  words = lowered.words().list()
+  match words {
     [] | ["next" | "n"] => :next(1)
     ["next" | "n", count] => :next(weeks(count) else fail Mistake.weeks)
+    ["chalk", word] => :orders([:chalk(Tilt.from_name(word) else fail Mistake.tilt)])
+    ["chalk", ..] => fail Mistake.tilt
+    ["lend", ..] => :orders(people(words[1..]).map(person => Order.lend(person)))
+    ["persuade", ..] => :orders(people(words[1..]).map(person => Order.persuade(person)))
+    ["people"] => :people
     ["look"] => :look
     ["help" | "?"] => :help
     ["quit" | "q"] => :quit
@@ -23,13 +35,36 @@ pub fn parse(line: Str) -> Command {
 
 fn weeks(word: Str) -> Weeks? { Weeks.of(try word.to_int()) }
 
-pub const help = """
-  next [WEEKS]       let a week pass, or several (Enter does one)
-  look               see the crowds and the forecast again
-  quit               leave the alley
+fn people(words: [Str]) -> List<Person> {
+  if words.is_empty() { fail Mistake.name }
+  words.map(word => Person.from_name(word) else fail Mistake.name)
+}
+
+pub fn help() -> Text {
   """
+    You get {allowance} coins a week, and your purse holds {purse_size}.
+      lend NAME...      {lending_price} coin   A narrow umbrella for {loan_weeks} weeks. It fits past anyone,
+                                 so it soaks nobody, and teaches nobody.
+      persuade NAME...  {persuasion_price} coins  A confident regular takes the early train for {persuasion_weeks}
+                                 weeks, and may spread a habit there, or catch one.
+      chalk TILT        {chalk_price} coins  left, right, lift or duck, on the wall for a week.
+                                 Only the soaked and shaken read it.
+    These are free:
+      next [WEEKS]      let a week pass, or several (Enter does one)
+      people            everyone's habit and confidence
+      look              the crowds and the forecast again
+      quit
+    A dry pass adds confidence, and a soaking costs some. Someone with none left
+    copies whoever soaked them, if that person is confident, or else someone who
+    passed dry. Dry weeks drain confidence, until people go back to their old ways.
+    """
+}
 
 expect parse("") == :next(1) and parse("  NEXT  4 ") == :next(4)
 expect parse("next 0") fails :weeks
 expect parse("next 99999999999999999999") fails :weeks
+expect parse("lend Ada, bram") == :orders([:lend(:ada), :lend(:bram)])
+expect parse("chalk Left") == :orders([:chalk(:left)])
+expect parse(each("lend", "persuade ada nobody")) fails :name
+expect parse(each("chalk", "chalk up", "chalk left right")) fails :tilt
 expect parse("dance") fails :unknown

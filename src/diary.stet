@@ -1,10 +1,11 @@
 // What the warden sees from week to week.
-import ./alley { Alley, Spring }
-import ./cast { capitalized }
+import ./alley { Alley, Spring, confident }
+import ./cast { capitalized, full_confidence }
 import ./game { Game, WeekLog }
 import ./history { Crowd, Encounter, Habit }
 import ./page { Page, names }
 import ./umbrella { Tilt }
+import ./warden { chalk_price, lending_price, persuasion_price, purse_size }
 import ./weather { Day }
 
 pub fn welcome(edit page: Page, game: Game) {
@@ -35,6 +36,46 @@ pub fn outlook(edit page: Page, game: Game) {
   forecast = game.forecast()
   railway = if forecast.warns_of_delays { " The railway warns of delays." } else { "" }
   page.say("{capitalized(forecast.outlook.words)}, they say.{railway}", label: "Forecast  ")
+  measures(edit page, game.alley)
+  page.say(
+    "{game.coins} of {purse_size} coins. lend NAME ({lending_price}), persuade NAME ({persuasion_price}), chalk TILT ({chalk_price}), next",
+    label: "Purse     ",
+  )
+}
+
+// What the warden has paid for that's still in force.
+fn measures(edit page: Page, alley: Alley) {
+  if alley.chalk is some(tilt) { page.say(tilt.name.upper_ascii(), label: "Wall      ") }
+  borrowers =
+    alley.regulars.filter(regular => regular.narrow_weeks > 0).map(regular => regular.person)
+  if not borrowers.is_empty() { page.say(names(borrowers), label: "Lent to   ") }
+  visitors =
+    alley.regulars.filter(regular => regular.early_weeks > 0).map(regular => regular.person)
+  if not visitors.is_empty() { page.say(names(visitors), label: "Up early  ") }
+}
+
+// Lists each crowd by habit, with the surest first.
+pub fn people(edit page: Page, alley: Alley) {
+  for crowd in [Crowd.early, :late] {
+    page.line("The {crowd.name} train, with each one's confidence out of {full_confidence}:")
+    members = alley.regulars
+      .filter(regular => regular.is_in(crowd))
+      .sorted_by(regular => -regular.confidence)
+    for tilt in Tilt.all {
+      entries = members
+        .filter(regular => alley.history.tilt_of(regular.person) == tilt)
+        .map(regular => {
+          mark = if regular.person.temper == :stubborn { "!" } else { "" }
+          "{regular.person.title()}:{regular.confidence}{mark}"
+        })
+
+      if not entries.is_empty() {
+        page.say(entries.join(" "), label: "  {tilt.name.pad_end(7)}")
+      }
+    }
+  }
+
+  page.line("People are confident from {confident} up. The stubborn have a \"!\".")
 }
 
 pub fn crowds(edit page: Page, alley: Alley) {

@@ -3,6 +3,8 @@ import ./alley { Alley, Spring }
 import ./calendar { Week, Year, first_week }
 import ./dice { Seed }
 import ./history { EncounterId, HabitId }
+import ./warden
+import ./warden { Coins, Order, Refusal, allowance, price, purse_size }
 import ./weather
 import ./weather { Forecast, Weather }
 
@@ -14,6 +16,7 @@ pub type Game {
   pub readonly last_year: Year,
   pub readonly week: Week = first_week,
   pub readonly stage: Stage = :tending,
+  pub readonly coins: Coins = allowance,
   pub readonly alley: Alley,
 }
   claim every method { @seed == old @seed }
@@ -34,6 +37,18 @@ pub fn Game.forecast(self) -> Forecast {
   claim result == weather.of_week(@seed, @week).forecast
 
   weather.of_week(@seed, @week).forecast
+}
+
+pub fn Game.give(edit self, order: Order) {
+  claim if fails { identical(self, old self) }
+  claim if succeeds { @coins == old @coins - price(order) and @week == old @week }
+  claim fails
+    == (old @stage != :tending or warden.refusal(order, old @alley, old @coins) is not none)
+
+  if @stage != :tending { fail Refusal.off_duty }
+  if warden.refusal(order, @alley, @coins) is some(refusal) { fail refusal }
+  @coins -= price(order)
+  warden.carry_out(order, edit @alley)
 }
 
 pub fn Game.play_week(edit self) -> WeekLog {
@@ -58,7 +73,7 @@ pub fn Game.play_week(edit self) -> WeekLog {
   if @week.is_last_of_year() {
     @stage = if @week.year == @last_year { :retired } else { :year_end }
   } else {
-    @week = @week.next()
+    @begin_next_week()
   }
 
   log
@@ -67,7 +82,12 @@ pub fn Game.play_week(edit self) -> WeekLog {
 pub fn Game.pass_winter(edit self) -> Spring {
   require @stage == :year_end
 
+  @begin_next_week()
+  @alley.pass_winter(@week)
+}
+
+fn Game.begin_next_week(edit self) {
   @week = @week.next()
   @stage = :tending
-  @alley.pass_winter(@week)
+  @coins = min(@coins + allowance, purse_size)
 }

@@ -4,6 +4,7 @@ import ./commands { Weeks }
 import ./diary
 import ./game { Game }
 import ./page { Page }
+import ./warden { Order }
 
 pub fn opening(game: Game) -> Page {
   var page = Page.new()
@@ -22,12 +23,25 @@ pub fn answer(edit game: Game, line: Str) -> Page? {
 
   match command {
     :next(weeks) => advance(edit page, edit game, weeks)
+    :orders(orders) => give(edit page, edit game, orders)
+    :people => diary.people(edit page, game.alley)
     :look => show_state(edit page, game)
-    :help => for row in commands.help.lines() { page.line(row) }
+    :help => for row in commands.help().lines() { page.line(row) }
     :quit => return none
   }
 
   page
+}
+
+fn give(edit page: Page, edit game: Game, orders: [Order]) {
+  for order in orders {
+    game.give(order) catch refusal {
+      page.say(refusal.words())
+      continue
+    }
+
+    page.say("{order.outcome(game.alley)} That leaves {game.coins.with_noun("coin", "coins")}.")
+  }
 }
 
 // Stops early for the big rains and for the year's end, so that neither is missed.

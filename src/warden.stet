@@ -1,0 +1,77 @@
+// What the warden may do, and what it costs.
+import ./alley { Alley, loan_weeks, persuasion_weeks }
+import ./cast { Person }
+import ./umbrella { Tilt }
+
+pub const allowance = 2
+
+// The parish takes back whatever won't fit in the purse.
+pub const purse_size = 6
+pub type Coins = Int where 0 <= it <= purse_size
+
+pub type Order = lend(Person) | chalk(Tilt) | persuade(Person)
+
+pub const lending_price = 1
+pub const chalk_price = 3
+pub const persuasion_price = 2
+
+pub table price(order: Order) -> Coins {
+  :lend(_)     => lending_price
+  :chalk(_)    => chalk_price
+  :persuade(_) => persuasion_price
+}
+
+pub type Refusal =
+  | off_duty
+  | too_dear(Coins)
+  | not_here(Person)
+  | already_lent(Person)
+  | already_chalked(Tilt)
+  | already_early(Person)
+  | not_confident(Person)
+
+pub fn refusal(order: Order, alley: Alley, coins: Coins) -> Refusal? {
+  match order {
+    :lend(person) => {
+      regular = alley.regulars[alley.seat_of(person) else return :not_here(person)]
+      if regular.umbrella() == :narrow { return :already_lent(person) }
+    }
+    :chalk(tilt) => if alley.chalk == tilt { return :already_chalked(tilt) }
+    :persuade(person) => {
+      regular = alley.regulars[alley.seat_of(person) else return :not_here(person)]
+      if regular.is_in(:early) { return :already_early(person) }
+      if not regular.is_confident() { return :not_confident(person) }
+    }
+  }
+
+  if price(order) > coins { :too_dear(price(order)) } else { none }
+}
+
+pub fn carry_out(order: Order, edit alley: Alley) {
+  match order {
+    :lend(person) => alley.lend(person)
+    :chalk(tilt) => alley.write_on_wall(tilt)
+    :persuade(person) => alley.send_early(person)
+  }
+}
+
+pub fn Refusal.words(self) -> Text {
+  match self {
+    :off_duty => "There's nothing to tend until the alley fills again."
+    :too_dear(coins) =>
+      "That costs {coins.with_noun("coin", "coins")}, which is more than you have."
+    :not_here(person) => "{person.title()} isn't one of the regulars just now."
+    :already_lent(person) => "{person.title()} already has a narrow umbrella."
+    :already_chalked(tilt) => "The wall already says {tilt.name.upper_ascii()}."
+    :already_early(person) => "{person.title()} already takes the early train."
+    :not_confident(person) => "{person.title()} isn't confident enough to face a different crowd."
+  }
+}
+
+pub fn Order.outcome(self, alley: Alley) -> Text {
+  match self {
+    :lend(person) => "{person.title()} borrows a narrow umbrella for {loan_weeks} weeks."
+    :chalk(tilt) => "You chalk {tilt.name.upper_ascii()} on the wall. It'll last the week."
+    :persuade(person) => "{person.title()}, who {alley.history.tilt_of(person).verb}, will take the early train for {persuasion_weeks} weeks."
+  }
+}
