@@ -6,13 +6,23 @@ import ./warden { Order, allowance, chalk_price, lending_price, persuasion_price
 
 pub type Weeks = Int where it >= 1
 
-pub type Command = next(Weeks) | orders(List<Order>) | people | look | help | quit
+pub type Question =
+  | encounter(number: Int)
+  | latest_collision
+  | collisions
+  | person(Person)
+  | people
+  | look
+  | help
+
+pub type Command = next(Weeks) | orders(List<Order>) | ask(Question) | quit
 
 pub table Mistake | advice: Str {
   unknown         | "I didn't follow that. Type \"help\" for what a warden can do."
   weeks           | "Say how many weeks, as in \"next 4\"."
   tilt            | "Chalk one of left, right, lift or duck, as in \"chalk left\"."
   name            | "Name a regular. Type \"people\" to see them all."
+  subject         | "Ask about a number or a name, as in \"why 12\" or \"who ada\"."
 }
 
 pub fn parse(line: Str) -> Command {
@@ -25,15 +35,23 @@ pub fn parse(line: Str) -> Command {
     ["chalk", ..] => fail Mistake.tilt
     ["lend", ..] => :orders(people(words[1..]).map(person => Order.lend(person)))
     ["persuade", ..] => :orders(people(words[1..]).map(person => Order.persuade(person)))
-    ["people"] => :people
-    ["look"] => :look
-    ["help" | "?"] => :help
+    ["why"] => :ask(:latest_collision)
+    ["why" | "who", word] => :ask(subject(word) else fail Mistake.subject)
+    ["collisions"] => :ask(:collisions)
+    ["people"] | ["who"] => :ask(:people)
+    ["look"] => :ask(:look)
+    ["help" | "?"] => :ask(:help)
     ["quit" | "q"] => :quit
     else => fail Mistake.unknown
   }
 }
 
 fn weeks(word: Str) -> Weeks? { Weeks.of(try word.to_int()) }
+
+fn subject(word: Str) -> Question? {
+  if Person.from_name(word) is some(person) { return :person(person) }
+  :encounter(try word.trim_prefix("#").to_int())
+}
 
 fn people(words: [Str]) -> List<Person> {
   if words.is_empty() { fail Mistake.name }
@@ -51,6 +69,9 @@ pub fn help() -> Text {
                                  Only the soaked and shaken read it.
     These are free:
       next [WEEKS]      let a week pass, or several (Enter does one)
+      why [NUMBER]      a collision, and who picked up its habits from whom
+      collisions        the latest week's collisions, with their numbers
+      who NAME          one regular, and the story of their habit
       people            everyone's habit and confidence
       look              the crowds and the forecast again
       quit
@@ -67,4 +88,7 @@ expect parse("lend Ada, bram") == :orders([:lend(:ada), :lend(:bram)])
 expect parse("chalk Left") == :orders([:chalk(:left)])
 expect parse(each("lend", "persuade ada nobody")) fails :name
 expect parse(each("chalk", "chalk up", "chalk left right")) fails :tilt
+expect parse(each("why 12", "why #12")) == :ask(:encounter(12))
+expect parse(each("who Ada", "why ada")) == :ask(:person(:ada))
+expect parse("why not") fails :subject
 expect parse("dance") fails :unknown

@@ -4,6 +4,7 @@ import ./cast { capitalized, full_confidence }
 import ./game { Game, WeekLog }
 import ./history { Crowd, Encounter, Habit }
 import ./page { Page, names }
+import ./stories
 import ./umbrella { Tilt }
 import ./warden { chalk_price, lending_price, persuasion_price, purse_size }
 import ./weather { Day }
@@ -129,6 +130,9 @@ pub fn week(edit page: Page, alley: Alley, log: WeekLog) {
   }
 
   changes(edit page, alley.history.habits[log.first_habit..])
+  if encounters.find_last_where(encounter => not encounter.is_dry) is some(at) {
+    page.line("  Ask why: {stories.headline(alley.history, log.first_encounter + at)}")
+  }
 }
 
 table dry_remark(weeks_in_a_row: Int) -> Str {

@@ -1,9 +1,10 @@
 // Answers each line that the player types.
 import ./commands
-import ./commands { Weeks }
+import ./commands { Question, Weeks }
 import ./diary
 import ./game { Game }
 import ./page { Page }
+import ./stories
 import ./warden { Order }
 
 pub fn opening(game: Game) -> Page {
@@ -24,13 +25,29 @@ pub fn answer(edit game: Game, line: Str) -> Page? {
   match command {
     :next(weeks) => advance(edit page, edit game, weeks)
     :orders(orders) => give(edit page, edit game, orders)
-    :people => diary.people(edit page, game.alley)
-    :look => show_state(edit page, game)
-    :help => for row in commands.help().lines() { page.line(row) }
+    :ask(question) => explain(edit page, game, question)
     :quit => return none
   }
 
   page
+}
+
+fn explain(edit page: Page, game: Game, question: Question) {
+  history = game.alley.history
+  match question {
+    :encounter(number) if 1 <= number <= history.encounters.size =>
+      stories.encounter(edit page, history, number - 1, game.week.year)
+    :encounter(number) => page.say("There's no encounter #{number}. Type \"collisions\" for some.")
+    :latest_collision => match stories.latest_collision(history) {
+      some(id) => stories.encounter(edit page, history, id, game.week.year)
+      none => stories.collisions(edit page, history)
+    }
+    :collisions => stories.collisions(edit page, history)
+    :person(person) => stories.person(edit page, game.alley, person, game.week.year)
+    :people => diary.people(edit page, game.alley)
+    :look => show_state(edit page, game)
+    :help => for row in commands.help().lines() { page.line(row) }
+  }
 }
 
 fn give(edit page: Page, edit game: Game, orders: [Order]) {

@@ -1,0 +1,63 @@
+import ./calendar { Date, Week, first_week }
+import ./history { Crowd }
+
+fn scene(number: Int, crowd: Crowd) -> Scene {
+  Scene {
+    date: Date { week: Week { year: 1, number }, weekday: :tuesday },
+    hour: :morning,
+    crowd,
+    chalk: :left,
+  }
+}
+
+// Kit reads the chalk, Sam copies Kit, and then Sam meets Vera, who never changed.
+fn hand_me_down() -> History {
+  var history = History.new()
+  for who in [Person.kit, :sam, :vera] { history.arrive(who, :right, first_week) }
+  history.arrive(:lena, :left, first_week)
+  history.arrive(:cleo, :duck, first_week)
+  history.meet(scene(0, :early), (:kit, :ordinary), (:lena, :ordinary))
+  history.follow_chalk(Part { encounter: 0, side: :first })
+  history.meet(scene(1, :early), (:lena, :ordinary), (:kit, :ordinary))
+  history.meet(scene(1, :early), (:cleo, :ordinary), (:sam, :ordinary))
+  history.imitate(Part { encounter: 2, side: :second }, Part { encounter: 1, side: :second })
+  history.meet(scene(4, :mixed), (:sam, :ordinary), (:vera, :ordinary))
+  history.meet(scene(4, :mixed), (:kit, :narrow), (:cleo, :ordinary))
+  history
+}
+
+test "a collision is traced back to where each habit began" {
+  var page = Page.new()
+  encounter(edit page, hand_me_down(), 3, 1)
+  expect page.lines.join("\n") == """
+    #4, on the morning of Tue 2 April, with the crowds mixed by a delay: Sam (172
+    cm, tilting left) met Vera (153 cm, tilting right). Side by side they needed
+    200 cm, and the alley has 185. One canopy was 19 cm above the other, and it
+    takes 40 to clear. Both were soaked.
+
+    Why Sam was tilting left:
+      - Sam was soaked by Cleo on Tue 9 March (#3), and copied Kit, who passed
+        Lena dry (#2).
+      - Kit was soaked by Lena on Tue 2 March (#1), and read your chalk on the
+        wall.
+
+    Why Vera was tilting right:
+      - Vera was tilting right before you came.
+    """
+}
+
+test "an old collision is explained by the habits of its day" {
+  var page = Page.new()
+  encounter(edit page, hand_me_down(), 0, 2)
+  expect page.lines[0].contains("Tue 2 March of year 1")
+  expect page.lines.has("  - Kit was tilting right before you came.")
+}
+
+test "the list has only the collisions of the latest week that had any" {
+  var page = Page.new()
+  collisions(edit page, hand_me_down())
+  expect page.lines == [
+    "The collisions in week 1 of April, year 1:",
+    "  #4 Tue morning: Sam (left) met Vera (right)",
+  ]
+}
