@@ -18,6 +18,7 @@ pub type Game {
   pub readonly stage: Stage = :tending,
   pub readonly coins: Coins = allowance,
   pub readonly alley: Alley,
+  pub readonly untended: Alley,  // the same people in the same weather, with no warden
 }
   claim every method { @seed == old @seed }
 
@@ -30,7 +31,7 @@ pub data WeekLog {
 }
 
 pub fn Game.new(seed: Seed, years: Year) -> Game {
-  Game { seed, last_year: years, alley: Alley.new(seed) }
+  Game { seed, last_year: years, alley: Alley.new(seed), untended: Alley.new(seed) }
 }
 
 pub fn Game.forecast(self) -> Forecast {
@@ -70,6 +71,7 @@ pub fn Game.play_week(edit self) -> WeekLog {
   }
 
   @alley.pass_week(log.week, log.weather)
+  @untended.pass_week(log.week, log.weather)
   if @week.is_last_of_year() {
     @stage = if @week.year == @last_year { :retired } else { :year_end }
   } else {
@@ -83,6 +85,7 @@ pub fn Game.pass_winter(edit self) -> Spring {
   require @stage == :year_end
 
   @begin_next_week()
+  _ = @untended.pass_winter(@week)
   @alley.pass_winter(@week)
 }
 

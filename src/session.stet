@@ -4,6 +4,7 @@ import ./commands { Question, Weeks }
 import ./diary
 import ./game { Game }
 import ./page { Page }
+import ./report
 import ./stories
 import ./warden { Order }
 
@@ -70,7 +71,10 @@ fn advance(edit page: Page, edit game: Game, weeks: Weeks) {
       if game.stage != :tending or game.week.weeks_to_big_rains() == 0 { break }
     }
     :year_end => diary.spring(edit page, game.pass_winter())
-    :retired => {}
+    :retired => {
+      page.say("There are no weeks left. Type \"look\" for the report, or \"quit\".")
+      return
+    }
   }
 
   show_state(edit page, game)
@@ -79,7 +83,15 @@ fn advance(edit page: Page, edit game: Game, weeks: Weeks) {
 fn show_state(edit page: Page, game: Game) {
   match game.stage {
     :tending => diary.outlook(edit page, game)
-    :year_end => page.say("The year is over. Press Enter when you're ready for spring.")
-    :retired => page.say("Your term is over. Type \"quit\" when you're ready to go.")
+    :year_end => {
+      report.year_end(edit page, game)
+      page.line()
+      page.say("The year is over. Press Enter when you're ready for spring.")
+    }
+    :retired => {
+      report.year_end(edit page, game)
+      page.line()
+      page.say("Your term is over. You can still ask why, or type \"quit\".")
+    }
   }
 }

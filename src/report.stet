@@ -1,0 +1,154 @@
+// The year-end report, which sets the warden's alley beside the same alley left alone.
+import ./alley { Alley, regular_count }
+import ./calendar { Month, Week, Year, weeks_in_year }
+import ./cast { Person }
+import ./diary
+import ./game { Game }
+import ./history { Encounter, History }
+import ./page { Page, names }
+import ./weather
+
+data Tally { passings: Int, collisions: Int }
+
+fn tally(encounters: [Encounter]) -> Tally {
+  Tally {
+    passings: encounters.size,
+    collisions: encounters.count(encounter => not encounter.is_dry),
+  }
+}
+
+// This rounds down, so that 100 means that nobody was soaked.
+fn Tally.percent_dry(self) -> Int {
+  if @collisions == 0 { 100 } else { (@passings - @collisions) * 100 / @passings }
+}
+
+fn in_year(history: History, year: Year) -> [Encounter] {
+  start = history.encounters.partition_point(encounter => encounter.scene.date.week.year < year)
+  end = history.encounters.partition_point(encounter => encounter.scene.date.week.year <= year)
+  history.encounters[start..end]
+}
+
+fn in_month(alley: Alley, year: Year, month: Month) -> Tally {
+  tally(
+    in_year(alley.history, year).filter(encounter => encounter.scene.date.week.month() == month)
+  )
+}
+
+// The percentage of the big rains' passings that were dry, which is what a year is judged by.
+pub fn score(alley: Alley, year: Year) -> Int { in_month(alley, year, :november).percent_dry() }
+
+// A score this high makes a good year.
+pub const good_score = 95
+
+table verdict(score: Int) -> Str {
+  100             => "Not one wet collar. People bring their children to watch."
+  good_score..=99 => "The alley moves like one animal. That is a custom."
+  85..=94         => "Very nearly a custom, with some dripping at the edges."
+  75..=84         => "Two schools of thought, and both of them damp."
+  else            => "A month of locked spokes. The dry cleaner sends you a ham."
+}
+
+pub fn year_end(edit page: Page, game: Game) {
+  year = game.week.year
+  page.heading("The warden's report for year {year}")
+  chart(edit page, game)
+  page.line()
+  diary.crowds(edit page, game.alley)
+  page.line()
+  honours(edit page, game)
+  page.line()
+  page.say(
+    "In the big rains, {score(game.alley, year)}% of passings were dry, and {good_score}% makes a good year. "
+      + "With no warden, in the same weather, it would have been {score(game.untended, year)}%."
+  )
+  page.say(verdict(score(game.alley, year)))
+  if game.stage == :retired { farewell(edit page, game) }
+}
+
+const longest_bar = 28
+
+fn chart(edit page: Page, game: Game) {
+  page.line("           Passings  Collisions  With no warden")
+  months = Month.all.map(month => in_month(game.alley, game.week.year, month))
+  worst = months.map(month => month.collisions).max() else panic("a year has months")
+  collisions_per_mark = max(8, worst.ceil_div(longest_bar))
+  for month in Month.all {
+    tended = months[Int(month)]
+    untended = in_month(game.untended, game.week.year, month)
+    figures =
+      column(tended.passings, 9) + column(tended.collisions, 12) + column(untended.collisions, 16)
+    bar = "/".repeat(tended.collisions.ceil_div(collisions_per_mark))
+    page.line("{month.title.pad_end(10)}{figures}  {bar}".trim_end())
+  }
+}
+
+fn column(number: Int, width: Size) -> Text { "{number}".pad_start(width) }
+
+fn honours(edit page: Page, game: Game) {
+  history = game.alley.history
+  year = game.week.year
+  var soaked = List<Person>(), copied = List<Person>(), readings = 0
+  for encounter in in_year(history, year) {
+    if not encounter.is_dry {
+      soaked.extend([encounter.first.person, encounter.second.person])
+    }
+  }
+
+  for habit in history.habits[history.habits.partition_point(habit => habit.week.year < year)..] {
+    match habit.source {
+      :copied(_, example) => copied.push(history.walker(example).person)
+      :chalked(_) => readings += 1
+      :brought | :resumed(_, _) => {}
+    }
+  }
+
+  award(edit page, "Most copied  ", copied)
+  award(edit page, "Most soaked  ", soaked)
+  if readings > 0 { page.line("Your chalk   changed a mind {times(readings)}") }
+  foreseen = List
+    .filled_by(weeks_in_year, number => weather.of_week(game.seed, Week { year, number }))
+    .count(week => week.was_foreseen())
+  page.line("Forecasts    right in {foreseen} weeks of {weeks_in_year}")
+}
+
+// Names whoever is mentioned most often, or all who tie.
+fn award(edit page: Page, label: Str, mentions: [Person]) {
+  counts = Person.all.map(person => mentions.count(mention => mention == person))
+  most = counts.max() else panic("the cast isn't empty")
+  if most == 0 { return }
+  winners = Person.all.filter(person => counts[Int(person)] == most)
+  who = if winners is [only] { "{only.title()}, {only.calling}" } else { names(winners) }
+  page.say("{who}, {times(most)}", label: label)
+}
+
+table times(count: Int) -> Text {
+  1    => "once"
+  2    => "twice"
+  else => "{count} times"
+}
+
+fn farewell(edit page: Page, game: Game) {
+  years = game.last_year
+  good_years =
+    List.filled_by(years, past => score(game.alley, past + 1)).count(it => it >= good_score)
+  tended = tally(game.alley.history.encounters).collisions
+  untended = tally(game.untended.history.encounters).collisions
+  tilt = game.alley.commonest_tilt()
+  page.heading("The end of your term")
+  page.say(
+    "You had {good_years.with_noun("good year", "good years")} out of {years}, and "
+      + "{tended.with_commas()} collisions, against {untended.with_commas()} with no warden. "
+      + "You leave {game.alley.following(tilt)} of the {regular_count} {tilt.doing}."
+  )
+  page.say(
+    if good_years == years and tended < untended {
+      "Nobody remembers that there was a warden. They say it has always been done this way."
+    } else if good_years == years {
+      "The parish is delighted, though it does wonder what you were for."
+    } else if good_years > 0 {
+      "The parish gives you an umbrella with your name on it, nearly spelled right."
+    } else {
+      "The parish thanks you, and asks a builder about widening the alley."
+    }
+  )
+}
