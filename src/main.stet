@@ -31,6 +31,6 @@ fn main() -> u8 {
   options = cli.read<Options>("umbrella") catch e { return cli.report(e) }
   var game = Game.new(options.seed else Random.below(100_000), options.years)
   play(edit game) catch e { return io.report(1, "umbrella: {e}") }
-  Console.print("You hang up the warden's cap. To have this weather again, use --seed {game.seed}.")
+  print(session.closing(game))
   0
 }

@@ -15,6 +15,12 @@ pub fn opening(game: Game) -> Page {
   page
 }
 
+pub fn closing(game: Game) -> Page {
+  var page = Page.new()
+  page.say("You hang up the warden's cap. To have this weather again, use --seed {game.seed}.")
+  page
+}
+
 // Returns none if the player is leaving.
 pub fn answer(edit game: Game, line: Str) -> Page? {
   var page = Page.new()

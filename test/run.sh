@@ -19,3 +19,21 @@ expect_text out "I didn't follow that"
 
 "$PROGRAM" --help > out
 expect_text out usage
+
+# A term of three centuries, with every kind of order and question in each year.
+year='next 30
+chalk left
+lend ada olga
+persuade vera zora hal
+next 9
+why
+next 9
+collisions
+who ada
+why 1
+people
+next'
+yes "$year" | head -n 3600 | "$PROGRAM" --seed 9223372036854775807 --years 300 > long
+expect_text long 'report for year 300'
+expect_text long 'The end of your term'
+if grep -q '.\{81\}' long; then echo 'a line is wider than 80 columns'; exit 1; fi
