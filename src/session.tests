@@ -87,3 +87,23 @@ test "every step of a story is borne out by asking about it" (seed: Seed, tilt: 
     )
   }
 }
+
+test "a mistake or a refused order is explained, and the other orders on its line go ahead" {
+  var game = Game.new(1, 1)
+  expect reply(edit game, "lend ada nobody") == "Name a regular. Type \"people\" to see them all."
+  expect game == Game.new(1, 1)
+  expect reply(edit game, "lend olga ada bram cleo") == """
+    Olga isn't one of the regulars just now.
+    Ada borrows a narrow umbrella for 2 weeks. That leaves 1 coin.
+    Bram borrows a narrow umbrella for 2 weeks. That leaves 0 coins.
+    That costs 1 coin, which is more than you have.
+    """
+}
+
+test "after the term, time stands still but questions are answered" {
+  var game = Game.new(1, 1)
+  for _ in 0..2 { _ = reply(edit game, "next 99") }
+  expect reply(edit game, "next").starts_with("There are no weeks left.")
+  expect reply(edit game, "look").contains("The warden's report for year 1")
+  expect reply(edit game, "why").contains("Both were soaked.")
+}

@@ -61,3 +61,11 @@ test "the list has only the collisions of the latest week that had any" {
     "  #4 Tue morning: Sam (left) met Vera (right)",
   ]
 }
+
+test "a pass that took a narrow umbrella says so" {
+  var page = Page.new()
+  encounter(edit page, hand_me_down(), 4, 1)
+  text = page.lines.join(" ")
+  expect text.contains("Kit (171 cm, tilting left, narrow umbrella) met Cleo (169 cm, ducking).")
+  expect text.contains("they needed 170 cm, and the alley has 185. They passed dry.")
+}
