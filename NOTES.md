@@ -3,6 +3,8 @@
 ## Open questions
 - The spec says "years" but not how many. A term is three, and `--years` chooses another.
 - The spec doesn't ask for saved games, so there are none. A seed and the same commands replay a game.
+- The spec fixes only a seed's weather. The strangers' names and train are fixed too, but their habit
+  is the opposite of the alley's, so it depends on how you played.
 
 ## Rules that must always hold
 1. Two people pass dry exactly when their umbrellas fit, given their heights and tilts.
@@ -12,3 +14,25 @@
 5. A dry month sends everyone back to their old ways.
 6. I never spend more than I have, and a question or a refused order costs me nothing.
 7. There are always forty regulars.
+
+## Other rules
+- A year is March to November, with four weeks of five days in each month. Winter is skipped.
+- The alley is 185 cm wide. An umbrella is 100 cm, or 80 if it's narrow. Left and right are the
+  walker's own, so two who tilt the same way lean apart, and save 10 cm each.
+- Lifting raises a canopy by 25 cm, and ducking lowers it as much. One that's 40 cm higher clears another.
+- Showers wet the morning rush, and a downpour wets the evening's too. In each, everyone meets one
+  person of their own crowd, or of either crowd on a day with a delay. An odd one out meets nobody.
+- Confidence runs from 0 to 9, and people are confident from 6. A dry pass adds 1, unless it needed a
+  narrow umbrella. A soaking costs the stubborn 2, the steady 3 and the pliable 4.
+- Someone soaked down to 2 or less follows the chalk 35% of the time. Otherwise, at 0, they copy
+  whoever soaked them if that person was confident or nobody's habit worked, or else someone whose did.
+- The nth dry week in a row costs everyone n confidence, and at 0 they go back to their old way.
+- Every summer has a fine spell of two to five weeks. The forecast is right in about 60% of weeks.
+- A habit that ends November at full confidence has an even chance of becoming that person's old way.
+  Everyone else goes back to theirs over the winter, which also ends loans and promises. Coins are kept.
+- The strangers replace half of one train. From year 4, they're people who once moved away.
+- `next N` stops early as the big rains begin, and at the year's end. No orders are taken between the
+  report and spring.
+- `lend` and `persuade` take several names. An unknown name refuses the whole line, while any other
+  refusal skips just that person.
+- New chalk replaces the old, at the full price.
