@@ -1,4 +1,6 @@
 import ./dice { Seed }
+import ./game { WeekLog }
+import ./umbrella { Tilt }
 
 test "a score is rounded down, so one collision spoils 100" {
   expect Tally { passings: 600, collisions: 1 }.percent_dry() == 99
@@ -14,32 +16,156 @@ test "an award names everyone who ties, and nobody if there's nothing to count" 
   expect page.lines == ["A Bram, the piano mover, twice", "B Ada and Bram, once"]
 }
 
-test "the report's figures are those of the weeks that were played" (seed: Seed) {
-  var game = Game.new(seed, 2), idle = Game.new(seed, 2)
-  for year in 1..=2 {
-    var rows = List.filled(9, [0, 0, 0])
-    while game.stage == :tending {
-      game.give(:chalk(:left)) catch _ {}
-      log = game.play_week()
-      idle_log = idle.play_week()
-      encounters = game.alley.history.encounters[log.first_encounter..]
-      edit row = rows[log.week.number / 4]
-      row[0] += encounters.size
-      row[1] += encounters.count(met => not met.is_dry)
-      row[2] += idle.alley.history.encounters[idle_log.first_encounter..].count(
-        met => not met.is_dry
-      )
-    }
+test "an award goes by the count, and not by who was mentioned first" {
+  var page = Page.new()
+  award(edit page, "A ", [:ada, :joss, :ada, :joss, :joss])
+  expect page.lines == ["A Joss, the weather clerk, 3 times"]
+}
 
-    var page = Page.new()
-    year_end(edit page, game)
-    for month, row in rows {
-      expect page.lines[3 + month].words().filter_map(word => word.to_int()) == row
-    }
+test "the verdict changes at 100, 95, 85 and 75" {
+  changes =
+    List.filled_by(100, below => below + 1).filter(score => verdict(score) != verdict(score - 1))
+  expect changes == [75, 85, 95, 100]
+  expect verdict(95).ends_with("That is a custom.")
+}
 
-    text = page.lines.join(" ")
-    expect text.contains("In the big rains, {(rows[8][0] - rows[8][1]) * 100 / rows[8][0]}% of")
-    expect text.contains("The end of your term") == (year == 2)
-    if year == 1 { _ = (game.pass_winter(), idle.pass_winter()) }
+// One alley's year, added up as each week is played, without any of the report's own code.
+data Ledger {
+  passings: [Int; 9] = [0; 9],  // in each month
+  collisions: [Int; 9] = [0; 9],
+  soaked: List<Person> = [],
+  teachers: List<Person> = [],
+  readings: Int = 0,
+  foreseen: Int = 0,
+}
+
+fn Ledger.add(edit self, history: History, log: WeekLog) {
+  month = log.week.number / 4
+  for met in history.encounters[log.first_encounter..] {
+    @passings[month] += 1
+    if met.is_dry { continue }
+    @collisions[month] += 1
+    @soaked.extend([met.first.person, met.second.person])
   }
+
+  for id in log.first_habit..history.habits.size {
+    source = history.habits[id].source
+    if source is :chalked(_) { @readings += 1 }
+    if source is :copied(_, _) {
+      @teachers.push(history.habits[history.lineage(id)[1]].person)
+    }
+  }
+
+  if log.weather.was_foreseen() { @foreseen += 1 }
+}
+
+fn Ledger.score(self) -> Int { (@passings[8] - @collisions[8]) * 100 / @passings[8] }
+
+// Plays to the end of November. A busy warden chalks "left" whenever there are coins for it.
+fn play_year(edit game: Game, is_busy: Bool) -> Ledger {
+  if game.stage == :year_end { _ = game.pass_winter() }
+  var ledger = Ledger {}
+  while game.stage == :tending {
+    if is_busy {
+      game.give(:chalk(:left)) catch _ {}
+    }
+
+    log = game.play_week()
+    ledger.add(game.alley.history, log)
+  }
+
+  ledger
+}
+
+fn report_of(game: Game) -> List<Text> {
+  var page = Page.new()
+  year_end(edit page, game)
+  page.lines
+}
+
+fn prose(lines: [Text]) -> Text { lines.join(" ").words().list().join(" ") }
+
+fn expected_honours(year: Ledger) -> Text {
+  var page = Page.new()
+  award(edit page, "Most copied ", year.teachers)
+  award(edit page, "Most soaked ", year.soaked)
+  if year.readings > 0 {
+    page.line("Your chalk changed a mind {times(year.readings)}")
+  }
+
+  page.line("Forecasts right in {year.foreseen} weeks of 36")
+  prose(page.lines)
+}
+
+// A year's ledger under a busy warden, and that of a second game whose warden really does nothing.
+data Trial { busy: Ledger, idle: Ledger }
+
+fn check_year(lines: [Text], trial: Trial) {
+  Trial { busy, idle } = trial
+  for month in 0..9 {
+    row = lines[3 + month]
+    expect row.words().filter_map(word => word.to_int())
+      == [busy.passings[month], busy.collisions[month], idle.collisions[month]]
+    expect row.ends_with("/") == (busy.collisions[month] > 0)
+  }
+
+  expect prose(lines).contains(
+    "{expected_honours(busy)} In the big rains, {busy.score()}% of passings were dry, and 95% "
+      + "makes a good year. With no warden, in the same weather, it would have been "
+      + "{idle.score()}%. {verdict(busy.score())}"
+  )
+}
+
+// Returns the parish's parting words.
+fn check_farewell(game: Game, trials: [Trial]) -> Text {
+  good_years = trials.count(trial => trial.busy.score() >= 95)
+  tended = trials.sum(trial => trial.busy.collisions.sum())
+  untended = trials.sum(trial => trial.idle.collisions.sum())
+  tilts = game.alley.regulars.map(regular => game.alley.history.tilt_of(regular.person))
+  most = Tilt.all.map(tilt => tilts.count(it => it == tilt)).max() else panic("there are tilts")
+  parting = match trials.size - good_years {
+    0 if tended < untended => "Nobody remembers that there was a warden."
+    0 => "The parish is delighted"
+    _ if good_years > 0 => "The parish gives you an umbrella"
+    else => "The parish thanks you"
+  }
+
+  text = prose(report_of(game))
+  expect Tilt.all.any(
+    tilt => tilts.count(it => it == tilt) == most
+      and text.contains(
+        "You had {good_years.with_noun("good year", "good years")} out of {trials.size}, and "
+          + "{tended.with_commas()} collisions, against {untended.with_commas()} with no warden. "
+          + "You leave {most} of the 40 {tilt.doing}. {parting}"
+      )
+  )
+  parting
+}
+
+// Plays a term and checks each of its reports. Returns the parish's parting words.
+fn check_term(seed: Seed, years: Year) -> Text {
+  var game = Game.new(seed, years), idle_game = Game.new(seed, years), trials = List<Trial>()
+  for year in 1..=years {
+    trial = Trial {
+      busy: play_year(edit game, is_busy: true),
+      idle: play_year(edit idle_game, is_busy: false),
+    }
+
+    lines = report_of(game)
+    check_year(lines, trial)
+    expect prose(lines).contains("The end of your term") == (year == years)
+    trials.push(trial)
+  }
+
+  check_farewell(game, trials)
+}
+
+test "the report's figures are those of the weeks that were played" (seed: Seed) {
+  _ = check_term(seed, 2)
+}
+
+test "each of the four farewells is given when it's earned" {
+  partings =
+    List.filled_by(6, seed => check_term(seed, 1)) + List.filled_by(6, seed => check_term(seed, 2))
+  expect Set.of(partings).size == 4
 }
