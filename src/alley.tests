@@ -35,6 +35,43 @@ test "someone who has no confidence left copies another" {
   expect meeting((:kit, :left, 3), (:sam, :right, 9)) == [(:right, 2), (:right, 6)]
 }
 
+// Sam soaks Kit, who has no confidence left, while Ada and Dev pass dry beside them. Returns the
+// person whom Kit copies.
+fn kits_teacher(sams_confidence: Confidence) -> Person {
+  var alley = Alley.new(1), rng = random.new(1)
+  cast: List<(Person, Tilt)> = [(:kit, :lift), (:sam, :right), (:ada, :left), (:dev, :left)]
+  for (person, tilt) in cast { alley.history.arrive(person, tilt, first_week) }
+  alley.regular(:kit).confidence = 0
+  alley.regular(:sam).confidence = sams_confidence
+  date = Date { week: first_week, weekday: :monday }
+  seats = cast.map(((person, _)) => Int(person))
+  alley.walk(Scene { date, hour: :morning, crowd: :mixed, chalk: none }, seats, edit rng)
+  alley.history.habits[alley.history.lineage(alley.history.habit_of(:kit))[1]].person
+}
+
+test "a soaker who was confident is copied, even though someone else's habit worked" {
+  expect kits_teacher(each(6, 9)) == :sam
+  expect kits_teacher(each(0, 5)) is :ada | :dev
+}
+
+test "the wall is read only by someone who's soaked down to 2 or less" {
+  var alley = Alley.new(1)
+  alley.history.arrive(:kit, :left, first_week)
+  alley.history.arrive(:sam, :right, first_week)
+  alley.write_on_wall(:duck)
+  date = Date { week: first_week, weekday: :monday }
+  scene = Scene { date, hour: :morning, crowd: :early, chalk: :duck }
+  alley.history.meet(scene, (:kit, :ordinary), (:sam, :ordinary))
+
+  // A soaking costs Kit 3.
+  confidence = each(0..10)
+  alley.regular(:kit).confidence = confidence
+  soaking = Part { encounter: 0, side: :first }
+  alley.recover(soaking, soaking.opposite(), reads_chalk: true)
+  expect (alley.history.tilt_of(:kit), Int(alley.regular(:kit).confidence))
+    == if confidence <= 5 { (:duck, 3) } else { (:left, confidence - 3) }
+}
+
 test "everyone meets one of their own crowd in each wet rush hour" (seed: Seed) {
   var alley = Alley.new(seed)
   alley.endure(week_of(:downpour), 1)
