@@ -30,7 +30,8 @@
 - Every summer has a fine spell of two to five weeks. The forecast is right in about 60% of weeks.
 - A habit that ends November at full confidence has an even chance of becoming that person's old way.
   Everyone else goes back to theirs over the winter, which also ends loans and promises. Coins are kept.
-- The strangers replace half of one train. From year 4, they're people who once moved away.
+- The strangers replace half of one train. From year 4, they're people who once moved away. They tilt
+  to the side that fewer people did as November ended, or to the right in a tie.
 - `next N` stops early as the big rains begin, and at the year's end. No orders are taken between the
   report and spring.
 - `lend` and `persuade` take several names. An unknown name refuses the whole line, while any other

@@ -141,6 +141,38 @@ test "over the winter, a new habit takes root or is forgotten" {
   }
 }
 
+test "winter ends every loan and promise" {
+  var alley = Alley.new(1)
+  for person in Person.all[20..40] {
+    alley.lend(person)
+    alley.send_early(person)
+  }
+
+  _ = alley.pass_winter(Week { year: 2, number: 0 })
+  expect alley.regulars.all(regular => regular.umbrella() == :ordinary)
+  expect alley.regulars.count(regular => regular.is_in(:late)) == 20
+}
+
+// The first `left` people end the year tilting left, the next `right` tilting right, and the rest
+// lifting.
+fn strangers_tilt(left: Int, right: Int) -> Tilt {
+  var alley = Alley.new(1)
+  for seat, person in Person.all[..40] {
+    tilt: Tilt = if seat < left { :left } else if seat < left + right { :right } else { :lift }
+    alley.history.arrive(person, tilt, first_week)
+  }
+
+  spring = alley.pass_winter(Week { year: 2, number: 0 })
+  expect spring.strangers.all(stranger => alley.history.tilt_of(stranger) == spring.tilt)
+  spring.tilt
+}
+
+test "the strangers tilt against the alley's custom, and to the right if it has no side" {
+  expect strangers_tilt(40, 0) == :right and strangers_tilt(0, 40) == :left
+  expect strangers_tilt(20, 19) == :right and strangers_tilt(19, 20) == :left
+  expect strangers_tilt(20, 20) == :right and strangers_tilt(0, 0) == :right
+}
+
 test "each spring ten strangers come, and there are still forty different regulars" (seed: Seed) {
   var alley = Alley.new(seed)
   for year in 2..10 {

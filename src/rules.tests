@@ -3,7 +3,7 @@
 // rule leaves something to chance, the model checks that the outcome was allowed, and then follows
 // it.
 import random
-import ./alley { Alley, Train }
+import ./alley { Alley, Spring, Train }
 import ./calendar { Week }
 import ./cast { Person }
 import ./dice { Seed }
@@ -94,7 +94,10 @@ data Model {
   week: Week = Week { year: 1, number: 0 },
   chalk: Tilt? = none,
   dry_weeks: Int = 0,
+  elsewhere: List<Person> = Person.all[40..],
   reading: Odds = Odds {},
+  rooting: Odds = Odds {},
+  early_strangers: Odds = Odds {},
   lessons: Set<Lesson> = Set(),
 }
 
@@ -236,6 +239,57 @@ fn Model.dry_week(edit self, edit alley: Alley, is_delayed: Bool) {
   @end_week()
 }
 
+// Ten people of one train leave, and those who have been away longest come instead, tilting to the
+// side that fewer of the alley do.
+fn Model.check_strangers(edit self, spring: Spring) {
+  expect Set.of(spring.leavers).size == 10
+  expect spring.leavers.all(leaver => find(@people, leaver).train == spring.train)
+  expect spring.strangers == @elsewhere[..10]
+  @elsewhere = @elsewhere[10..] + spring.leavers
+  _ = @early_strangers.note(spring.train == :early)
+
+  leans_right = @people.count(it => it.tilt == :right) > @people.count(it => it.tilt == :left)
+  expect spring.tilt == if leans_right { :left } else { :right }
+}
+
+fn Model.winter(edit self, edit alley: Alley) {
+  first_habit = alley.history.habits.size
+  spring = alley.pass_winter(@week)
+  @check_strangers(spring)
+
+  before = @people
+  var rooted = List<Person>()
+  for seat, was in before {
+    var person = was.person, tilt = was.old_tilt
+    if spring.leavers.find(was.person) is some(place) {
+      person = spring.strangers[place]
+      tilt = spring.tilt
+    } else if was.confidence == 9
+        and was.tilt != was.old_tilt
+        and @rooting.note(spring.rooted.has(person)) {
+      tilt = was.tilt
+      rooted.push(person)
+    }
+
+    // No loan or promise is left.
+    @people[seat] = Commuter {
+      person,
+      train: was.train,
+      tilt,
+      old_tilt: tilt,
+      confidence: fresh_confidence(person),
+    }
+  }
+
+  @dry_weeks = 0
+  expect spring.rooted == rooted and commuters(alley) == @people
+
+  recorded = alley.history.habits[first_habit..]
+  brought = recorded.filter(habit => habit.source is :brought and habit.week == @week)
+  expect Set.of(brought.map(habit => habit.person)) == Set.of(spring.strangers)
+  @check_relapses(before, recorded.filter(habit => not brought.has(habit)), is_winter: true)
+}
+
 // The warden's measures, without their prices, so that many can be in force at once.
 fn Model.meddle(edit self, edit alley: Alley, edit rng: random.Rng) {
   for edit it in @people {
@@ -279,14 +333,21 @@ fn followed(seed: Seed, years: Int) -> Model {
     expect it.narrow_weeks == 0 and it.early_weeks == 0
   }
 
-  for _ in 0..years { model.year(edit alley, edit rng) }
+  for _ in 0..years {
+    model.year(edit alley, edit rng)
+    model.winter(edit alley)
+  }
+
   model
 }
 
-test "everyone learns and forgets as the rules say" (seed: Seed) { _ = followed(seed, 2) }
+// The third spring is the first that brings back people who once moved away.
+test "everyone learns, forgets and winters as the rules say" (seed: Seed) { _ = followed(seed, 4) }
 
-test "the shaken read the wall about 35% of the time" {
-  model = followed(1, 60)
+test "the wall is read 35% of the time, and roots and the strangers' train are an even chance" {
+  model = followed(1, 150)
   expect model.reading.tries > 2000 and 32 <= model.reading.percent() <= 37
+  expect model.rooting.tries > 200 and 42 <= model.rooting.percent() <= 58
+  expect 35 <= model.early_strangers.percent() <= 65
   expect model.lessons.has(:confident_soaker) and model.lessons.has(:someone_dry)
 }
