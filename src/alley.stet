@@ -65,6 +65,9 @@ pub type Alley {
 }
   claim @regulars.size == regular_count
 
+  // Nothing that happens in the alley replaces its history with another.
+  claim every method { @history.continues(old @history) }
+
 // Each train leans toward one side, and they're opposite sides, but many people do something else.
 pub fn Alley.new(seed: Seed) -> Alley {
   var rng = dice.for_week(seed, first_week, :arrivals)
@@ -104,16 +107,16 @@ pub fn Alley.commonest_tilt(self, crowd: Crowd = :mixed) -> Tilt {
   Tilt.all.max_by(tilt => @following(tilt, crowd)) else panic("there are four tilts")
 }
 
-pub fn Alley.lend(edit self, person: Person) { @regular(person).narrow_weeks = loan_weeks }
+pub fn Alley.lend(edit self, person: Person) { @regulars[@seat(person)].narrow_weeks = loan_weeks }
 
 pub fn Alley.send_early(edit self, person: Person) {
-  @regular(person).early_weeks = persuasion_weeks
+  @regulars[@seat(person)].early_weeks = persuasion_weeks
 }
 
 pub fn Alley.write_on_wall(edit self, tilt: Tilt) { @chalk = tilt }
 
-fn Alley.regular(self, person: Person) -> edit Regular {
-  @regulars[@seat_of(person) else panic("only regulars walk the alley")]
+fn Alley.seat(self, person: Person) -> Size {
+  @seat_of(person) else panic("only regulars walk the alley")
 }
 
 pub fn Alley.pass_week(edit self, week: Week, weather: Weather) {
@@ -122,11 +125,25 @@ pub fn Alley.pass_week(edit self, week: Week, weather: Weather) {
     History.meet never called and History.imitate never called and History.follow_chalk never called
   }
 
+  // In a wet week, nobody changes their tilt unless they were soaked in that same week.
+  claim if not weather.is_dry() {
+    every person: Person {
+      @history.present_tilt(person) == (old @history).present_tilt(person)
+        or any id in (old @history).encounters.size..@history.encounters.size {
+          @history.encounters[id].soaked(person)
+        }
+    }
+  }
+
   if weather.is_dry() {
     @forget(week)
   } else {
     @dry_weeks = 0
-    for day in weather.days { @pass_day(week, day) }
+    for day in weather.days {
+      invariant @has_only_learned_since(old @history)
+
+      @pass_day(week, day)
+    }
   }
 
   @chalk = none
@@ -136,7 +153,13 @@ pub fn Alley.pass_week(edit self, week: Week, weather: Weather) {
   }
 }
 
+spec fn Alley.has_only_learned_since(self, earlier: History) -> Bool {
+  @history.continues(earlier)
+    and @history.has_only_lessons(earlier.habits.size, earlier.encounters.size)
+}
+
 fn Alley.pass_day(edit self, week: Week, day: Day) {
+  claim @has_only_learned_since(old @history)
   claim if day.sky == :dry { identical(self, old self) }
 
   var rng = dice.for_week(@seed, week, :commute(day.weekday))
@@ -146,7 +169,11 @@ fn Alley.pass_day(edit self, week: Week, day: Day) {
   // The walking orders are drawn first, so that who meets whom doesn't depend on who got wet.
   orders = List.filled_by(day.sky.wet_rushes, _ => walking_order(edit rng))
   for rush, order in orders {
+    invariant @has_only_learned_since(old @history)
+
     for crowd in crowds {
+      invariant @has_only_learned_since(old @history)
+
       @walk(Scene { date, hour: Hour.all[rush], crowd, chalk: @chalk }, order, edit rng)
     }
   }
@@ -160,15 +187,21 @@ fn walking_order(edit rng: Rng) -> List<Int> {
 
 // Sends a crowd through the alley in pairs. If there's one left over, they have it to themselves.
 fn Alley.walk(edit self, scene: Scene, order: [Int], edit rng: Rng) {
+  claim @has_only_learned_since(old @history)
+
   walkers = order.map(seat => @regulars[seat]).filter(regular => regular.is_in(scene.crowd))
   start = @history.encounters.size
   for pair in walkers.chunks(2) {
+    invariant @has_only_learned_since(old @history)
+
     [a, b] = pair else continue
     @history.meet(scene, (a.person, a.umbrella()), (b.person, b.umbrella()))
   }
 
   var successes = List<Part>(), soakings = List<Part>()
   for id in start..@history.encounters.size {
+    invariant every soaking in soakings { soaking.encounter >= start }
+
     parts = [Part { encounter: id, side: :first }, Part { encounter: id, side: :second }]
     encounter = @history.encounters[id]
     if not encounter.is_dry {
@@ -179,11 +212,13 @@ fn Alley.walk(edit self, scene: Scene, order: [Int], edit rng: Rng) {
   }
 
   for success in successes {
-    edit regular = @regular(@history.walker(success).person)
+    edit regular = @regulars[@seat(@history.walker(success).person)]
     regular.confidence = min(regular.confidence + 1, full_confidence)
   }
 
   for soaking in soakings {
+    invariant @has_only_learned_since(old @history)
+
     soaker = @history.walker(soaking.opposite()).person
     looked_sure = walkers.any(walker => walker.person == soaker and walker.is_confident())
     example = if looked_sure or successes.is_empty() {
@@ -208,9 +243,12 @@ pub fn habits_worked(encounter: Encounter) -> Bool {
 // A soaking costs confidence. Someone shaken may follow the wall, and someone who has no confidence
 // left copies the example. Either may only confirm the habit that they have.
 fn Alley.recover(edit self, soaking: Part, example: Part, reads_chalk: Bool) {
+  claim @history.has_only_lessons((old @history).habits.size, soaking.encounter)
+
   person = @history.walker(soaking).person
   tilt = @history.tilt_of(person)
-  var confidence = max(@regular(person).confidence - person.temper.shock, 0)
+  seat = @seat(person)
+  var confidence = max(@regulars[seat].confidence - person.temper.shock, 0)
   if reads_chalk and confidence <= shaken {
     confidence = confidence_from_chalk
     if @chalk != tilt { @history.follow_chalk(soaking) }
@@ -219,7 +257,7 @@ fn Alley.recover(edit self, soaking: Part, example: Part, reads_chalk: Bool) {
     if @history.walker(example).stance.tilt != tilt { @history.imitate(soaking, example) }
   }
 
-  @regular(person).confidence = confidence
+  @regulars[seat].confidence = confidence
 }
 
 fn Alley.forget(edit self, week: Week) {

@@ -5,6 +5,8 @@ fn week_of(sky: Sky, is_delayed: Bool = false) -> Weather {
   Weather { days: [Day { weekday: :monday, sky, is_delayed }], forecast }
 }
 
+fn Alley.regular(self, person: Person) -> edit Regular { @regulars[@seat(person)] }
+
 fn Alley.endure(edit self, weather: Weather, weeks: Int) {
   for number in 0..weeks { @pass_week(Week { year: 1, number }, weather) }
 }

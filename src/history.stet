@@ -42,6 +42,9 @@ pub type History {
   claim every id, habit in @habits { is_founded(habit, id, @encounters, @habits) }
   claim every person, id in @latest { id < @habits.size and @habits[id].person == person }
 
+  // Everyone's present habit is the last one that's recorded for them.
+  claim every id, habit in @habits { @latest.get(habit.person) is some(last) and id <= last }
+
   // The past is never rewritten.
   claim every method {
     @encounters.size >= (old @encounters).size
@@ -99,6 +102,31 @@ spec fn played_by(part: Part, encounters: [Encounter]) -> Walker {
   if part.side == :first { encounter.first } else { encounter.second }
 }
 
+// All that was in an earlier history is still there.
+pub spec fn History.continues(self, earlier: History) -> Bool {
+  @encounters.size >= earlier.encounters.size
+    and @habits.size >= earlier.habits.size
+    and every id, encounter in earlier.encounters { @encounters[id] == encounter }
+    and every id, habit in earlier.habits { @habits[id] == habit }
+}
+
+// Someone's present tilt, or none if they've never been in the alley.
+pub spec fn History.present_tilt(self, person: Person) -> Tilt? {
+  @habits[try @latest.get(person)].tilt
+}
+
+// Every habit from `first_habit` on came of a soaking in `first_encounter` or a later one.
+pub spec fn History.has_only_lessons(self, first_habit: Size, first_encounter: Size) -> Bool {
+  every id in first_habit..@habits.size {
+    @habits[id].source is :copied(soaking, _) | :chalked(soaking)
+      and soaking.encounter >= first_encounter
+  }
+}
+
+pub spec fn Encounter.soaked(self, person: Person) -> Bool {
+  not @is_dry and (@first.person == person or @second.person == person)
+}
+
 pub fn History.new() -> History { History {} }
 
 pub fn Part.opposite(self) -> Part {
@@ -126,6 +154,7 @@ pub fn History.meet(edit self, scene: Scene, a: (Person, Umbrella), b: (Person, 
   claim @encounters.last() is some(met)
     and (met.first.person, met.first.habit) == (a.0, @habit_of(a.0))
     and (met.second.person, met.second.habit) == (b.0, @habit_of(b.0))
+    and (met.scene, met.first.stance.umbrella, met.second.stance.umbrella) == (scene, a.1, b.1)
 
   first = @walking(a.0, a.1)
   second = @walking(b.0, b.1)
