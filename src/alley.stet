@@ -1,4 +1,6 @@
 // The forty regulars, and what the weather teaches them.
+part proofs/alley
+
 import random { Rng }
 import ./calendar { Date, Week, first_week, weeks_in_month }
 import ./cast { Confidence, Person, full_confidence }
@@ -63,10 +65,35 @@ pub type Alley {
   pub readonly dry_weeks: Int = 0,  // in a row, up to now
   elsewhere: List<Person>,          // in the order that they'll come
 }
-  claim @regulars.size == regular_count
+  claim @regulars.size == 40 and @elsewhere.size == 20
+  claim every seat, regular in @regulars {
+    regular.train == if seat < 20 { :early } else { :late }
+  }
+
+  // Nobody has two seats, or is in the alley and elsewhere at once.
+  claim are_all_different(@regulars, @elsewhere)
+
+  // What someone goes back to is a habit that they really had.
+  claim every regular in @regulars { @history.has_had(regular.person, regular.old_way) }
 
   // Nothing that happens in the alley replaces its history with another.
   claim every method { @history.continues(old @history) }
+
+spec fn are_all_different(regulars: [Regular], elsewhere: [Person]) -> Bool {
+  (every b in 0..regulars.size {
+    every a in 0..b { regulars[a].person != regulars[b].person }
+  })
+    and has_no_repeats(elsewhere)
+    and every regular in regulars {
+      every person in elsewhere { regular.person != person }
+    }
+}
+
+spec fn has_no_repeats(people: [Person]) -> Bool {
+  every b in 0..people.size {
+    every a in 0..b { people[a] != people[b] }
+  }
+}
 
 // Each train leans toward one side, and they're opposite sides, but many people do something else.
 pub fn Alley.new(seed: Seed) -> Alley {
@@ -74,6 +101,13 @@ pub fn Alley.new(seed: Seed) -> Alley {
   var history = History.new(), regulars = List<Regular>()
   sides = dice.pick<[Tilt; 2]>(edit rng, [[:left, :right], [:right, :left]])
   for seat in 0..regular_count {
+    invariant regulars.size == seat
+    invariant every at, regular in regulars {
+      Int(regular.person) == at
+        and regular.train == (if at < 20 { :early } else { :late })
+        and history.has_had(regular.person, regular.old_way)
+    }
+
     train: Train = if seat < regular_count / 2 { :early } else { :late }
     tilt = if dice.roll(edit rng, 50) { sides[Int(train)] } else { dice.pick(edit rng, Tilt.all) }
     regulars.push(newcomer(edit history, Person.all[seat], train, tilt, first_week))
@@ -301,12 +335,27 @@ pub fn Alley.pass_winter(edit self, march: Week) -> Spring {
   train = dice.pick(edit rng, Train.all)
   tilt: Tilt = if @following(:left) >= @following(:right) { :right } else { :left }
   riders = @regulars.filter(regular => regular.train == train).map(regular => regular.person)
+  proof a_train_has_twenty_different_riders(@regulars, train)
   leavers = rng.sample(riders, strangers_each_spring)
+  prove leavers.size == 10 and has_no_repeats(leavers)
+  prove every leaver in leavers {
+    any regular in @regulars { regular.person == leaver }
+  }
+
   strangers = copy @elsewhere[..strangers_each_spring]
   @elsewhere = @elsewhere[strangers_each_spring..] + leavers
 
   var roots = dice.for_week(@seed, march, :winter), rooted = List<Person>()
-  for edit regular in @regulars {
+  for seat, edit regular in @regulars {
+    invariant @regulars.size == 40
+    invariant every at, now in @regulars {
+      was = (old @regulars)[at]
+      now.train == was.train
+        and @history.has_had(now.person, now.old_way)
+        and now.person
+          == if at < seat { successor(was.person, leavers, strangers) } else { was.person }
+    }
+
     takes_root = dice.roll(edit roots, rooting_chance) and regular.confidence == full_confidence
     if leavers.find(regular.person) is some(place) {
       regular = newcomer(edit @history, strangers[place], train, tilt, march)
@@ -324,6 +373,7 @@ pub fn Alley.pass_winter(edit self, march: Week) -> Spring {
     regular.early_weeks = 0
   }
 
+  proof trading_places_repeats_nobody(old @regulars, old @elsewhere, leavers, @regulars)
   @dry_weeks = 0
   Spring { rooted, leavers, strangers, train, tilt }
 }

@@ -123,6 +123,11 @@ pub spec fn History.has_only_lessons(self, first_habit: Size, first_encounter: S
   }
 }
 
+// This habit is on record as one of that person's.
+pub spec fn History.has_had(self, person: Person, habit: HabitId) -> Bool {
+  habit < @habits.size and @habits[habit].person == person
+}
+
 pub spec fn Encounter.soaked(self, person: Person) -> Bool {
   not @is_dry and (@first.person == person or @second.person == person)
 }
