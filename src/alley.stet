@@ -76,6 +76,13 @@ pub type Alley {
   // What someone goes back to is a habit that they really had.
   claim every regular in @regulars { @history.has_had(regular.person, regular.old_way) }
 
+  // A dry month leaves everyone with no confidence, and in their old way.
+  claim @dry_weeks >= 0
+  claim every regular in @regulars { regular.confidence <= most_confidence_after(@dry_weeks) }
+  claim if @dry_weeks >= 4 {
+    every regular in @regulars { regular.confidence == 0 and is_in_old_way(regular, @history) }
+  }
+
   // Nothing that happens in the alley replaces its history with another.
   claim every method { @history.continues(old @history) }
 
@@ -93,6 +100,21 @@ spec fn has_no_repeats(people: [Person]) -> Bool {
   every b in 0..people.size {
     every a in 0..b { people[a] != people[b] }
   }
+}
+
+spec fn most_confidence_after(dry_weeks: Int) -> Int {
+  match dry_weeks {
+    0 => 9
+    1 => 8
+    2 => 6
+    3 => 3
+    else => 0
+  }
+}
+
+spec fn is_in_old_way(regular: Regular, history: History) -> Bool {
+  regular.old_way < history.habits.size
+    and history.present_tilt(regular.person) == history.habits[regular.old_way].tilt
 }
 
 // Each train leans toward one side, and they're opposite sides, but many people do something else.
@@ -169,12 +191,33 @@ pub fn Alley.pass_week(edit self, week: Week, weather: Weather) {
     }
   }
 
+  // In a dry week, the only change of tilt is back to one's old way.
+  claim if weather.is_dry() {
+    every regular in @regulars {
+      @history.present_tilt(regular.person) == (old @history).present_tilt(regular.person)
+        or is_in_old_way(regular, @history)
+    }
+  }
+
+  claim @dry_weeks == if weather.is_dry() { old @dry_weeks + 1 } else { 0 }
+
+  // The same people remain, with the same old ways, and each measure is a week older.
+  claim @chalk is none
+  claim every seat, was in old @regulars {
+    @regulars[seat] == Regular {
+      ..was,
+      confidence: @regulars[seat].confidence,
+      narrow_weeks: max(was.narrow_weeks - 1, 0),
+      early_weeks: max(was.early_weeks - 1, 0),
+    }
+  }
+
   if weather.is_dry() {
     @forget(week)
   } else {
     @dry_weeks = 0
     for day in weather.days {
-      invariant @has_only_learned_since(old @history)
+      invariant @has_only_learned_since(old self)
 
       @pass_day(week, day)
     }
@@ -187,13 +230,23 @@ pub fn Alley.pass_week(edit self, week: Week, weather: Weather) {
   }
 }
 
-spec fn Alley.has_only_learned_since(self, earlier: History) -> Bool {
-  @history.continues(earlier)
-    and @history.has_only_lessons(earlier.habits.size, earlier.encounters.size)
+// All that has changed since a wet week's `earlier` moment is what the rain may change.
+spec fn Alley.has_only_learned_since(self, earlier: Alley) -> Bool {
+  @dry_weeks == 0
+    and differ_only_in_confidence(@regulars, earlier.regulars)
+    and @history.continues(earlier.history)
+    and @history.has_only_lessons(earlier.history.habits.size, earlier.history.encounters.size)
+}
+
+spec fn differ_only_in_confidence(now: [Regular], earlier: [Regular]) -> Bool {
+  now.size == earlier.size and every seat, was in earlier {
+    now[seat] == Regular { ..was, confidence: now[seat].confidence }
+  }
 }
 
 fn Alley.pass_day(edit self, week: Week, day: Day) {
-  claim @has_only_learned_since(old @history)
+  proved require @dry_weeks == 0
+  claim @has_only_learned_since(old self)
   claim if day.sky == :dry { identical(self, old self) }
 
   var rng = dice.for_week(@seed, week, :commute(day.weekday))
@@ -203,10 +256,10 @@ fn Alley.pass_day(edit self, week: Week, day: Day) {
   // The walking orders are drawn first, so that who meets whom doesn't depend on who got wet.
   orders = List.filled_by(day.sky.wet_rushes, _ => walking_order(edit rng))
   for rush, order in orders {
-    invariant @has_only_learned_since(old @history)
+    invariant @has_only_learned_since(old self)
 
     for crowd in crowds {
-      invariant @has_only_learned_since(old @history)
+      invariant @has_only_learned_since(old self)
 
       @walk(Scene { date, hour: Hour.all[rush], crowd, chalk: @chalk }, order, edit rng)
     }
@@ -221,12 +274,13 @@ fn walking_order(edit rng: Rng) -> List<Int> {
 
 // Sends a crowd through the alley in pairs. If there's one left over, they have it to themselves.
 fn Alley.walk(edit self, scene: Scene, order: [Int], edit rng: Rng) {
-  claim @has_only_learned_since(old @history)
+  proved require @dry_weeks == 0
+  claim @has_only_learned_since(old self)
 
   walkers = order.map(seat => @regulars[seat]).filter(regular => regular.is_in(scene.crowd))
   start = @history.encounters.size
   for pair in walkers.chunks(2) {
-    invariant @has_only_learned_since(old @history)
+    invariant @has_only_learned_since(old self)
 
     [a, b] = pair else continue
     @history.meet(scene, (a.person, a.umbrella()), (b.person, b.umbrella()))
@@ -246,12 +300,14 @@ fn Alley.walk(edit self, scene: Scene, order: [Int], edit rng: Rng) {
   }
 
   for success in successes {
+    invariant @has_only_learned_since(old self)
+
     edit regular = @regulars[@seat(@history.walker(success).person)]
     regular.confidence = min(regular.confidence + 1, full_confidence)
   }
 
   for soaking in soakings {
-    invariant @has_only_learned_since(old @history)
+    invariant @has_only_learned_since(old self)
 
     soaker = @history.walker(soaking.opposite()).person
     looked_sure = walkers.any(walker => walker.person == soaker and walker.is_confident())
@@ -277,7 +333,9 @@ pub fn habits_worked(encounter: Encounter) -> Bool {
 // A soaking costs confidence. Someone shaken may follow the wall, and someone who has no confidence
 // left copies the example. Either may only confirm the habit that they have.
 fn Alley.recover(edit self, soaking: Part, example: Part, reads_chalk: Bool) {
+  proved require @dry_weeks == 0
   claim @history.has_only_lessons((old @history).habits.size, soaking.encounter)
+  claim differ_only_in_confidence(@regulars, old @regulars)
 
   person = @history.walker(soaking).person
   tilt = @history.tilt_of(person)
@@ -295,8 +353,33 @@ fn Alley.recover(edit self, soaking: Part, example: Part, reads_chalk: Bool) {
 }
 
 fn Alley.forget(edit self, week: Week) {
+  claim differ_only_in_confidence(@regulars, old @regulars)
+  claim every regular in @regulars {
+    if regular.confidence == 0 {
+      is_in_old_way(regular, @history)
+    } else {
+      @history.present_tilt(regular.person) == (old @history).present_tilt(regular.person)
+    }
+  }
+
   @dry_weeks += 1
-  for edit regular in @regulars {
+  for seat, edit regular in @regulars {
+    invariant @history.continues(old @history)
+    invariant differ_only_in_confidence(@regulars, old @regulars)
+    invariant every at, now in @regulars {
+      was = (old @regulars)[at]
+      now.confidence
+        == (if at < seat { max(was.confidence - @dry_weeks, 0) } else { was.confidence })
+    }
+
+    invariant every at, now in @regulars {
+      if at < seat and now.confidence == 0 {
+        is_in_old_way(now, @history)
+      } else {
+        @history.present_tilt(now.person) == (old @history).present_tilt(now.person)
+      }
+    }
+
     regular.confidence = faded(regular.confidence, @dry_weeks)
     if regular.confidence == 0 { go_back(edit @history, regular, week, :dry_spell) }
   }
@@ -314,6 +397,12 @@ pub proof fn no_confidence_outlasts_a_dry_month(confidence: Confidence) {
 }
 
 fn go_back(edit history: History, regular: Regular, week: Week, after: Lull) {
+  proved require history.has_had(regular.person, regular.old_way)
+  claim history.continues(old history) and is_in_old_way(regular, history)
+  claim every other: Person {
+    other == regular.person or history.present_tilt(other) == (old history).present_tilt(other)
+  }
+
   if history.tilt_of(regular.person) != history.habits[regular.old_way].tilt {
     history.resume(regular.old_way, week, after)
   }
