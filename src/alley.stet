@@ -117,6 +117,12 @@ spec fn is_in_old_way(regular: Regular, history: History) -> Bool {
     and history.present_tilt(regular.person) == history.habits[regular.old_way].tilt
 }
 
+spec fn changes_only(person: Person, history: History, earlier: History) -> Bool {
+  history.continues(earlier) and every other: Person {
+    other == person or history.present_tilt(other) == earlier.present_tilt(other)
+  }
+}
+
 // Each train leans toward one side, and they're opposite sides, but many people do something else.
 pub fn Alley.new(seed: Seed) -> Alley {
   var rng = dice.for_week(seed, first_week, :arrivals)
@@ -145,6 +151,10 @@ fn newcomer(
   tilt: Tilt,
   week: Week,
 ) -> Regular {
+  claim result.person == person and result.train == train and is_fresh(result, history)
+  claim history.has_had(person, result.old_way) and history.present_tilt(person) == tilt
+  claim changes_only(person, history, old history)
+
   history.arrive(person, tilt, week)
   confidence = person.temper.first_confidence
   Regular { person, train, confidence, old_way: history.habit_of(person) }
@@ -398,10 +408,7 @@ pub proof fn no_confidence_outlasts_a_dry_month(confidence: Confidence) {
 
 fn go_back(edit history: History, regular: Regular, week: Week, after: Lull) {
   proved require history.has_had(regular.person, regular.old_way)
-  claim history.continues(old history) and is_in_old_way(regular, history)
-  claim every other: Person {
-    other == regular.person or history.present_tilt(other) == (old history).present_tilt(other)
-  }
+  claim is_in_old_way(regular, history) and changes_only(regular.person, history, old history)
 
   if history.tilt_of(regular.person) != history.habits[regular.old_way].tilt {
     history.resume(regular.old_way, week, after)
@@ -417,9 +424,46 @@ pub data Spring {
   tilt: Tilt,  // the strangers' custom
 }
 
+spec fn is_fresh(regular: Regular, history: History) -> Bool {
+  regular.narrow_weeks == 0
+    and regular.early_weeks == 0
+    and regular.confidence == regular.person.temper.first_confidence
+    and is_in_old_way(regular, history)
+}
+
+// Who has someone's seat in the spring.
+spec fn successor(person: Person, leavers: [Person], strangers: [Person]) -> Person {
+  if leavers.find(person) is some(place) and place < strangers.size {
+    strangers[place]
+  } else {
+    person
+  }
+}
+
 // Strangers take the place of half of one train. They always come from somewhere that tilts the
 // other way, or one good year would settle the alley for ever.
 pub fn Alley.pass_winter(edit self, march: Week) -> Spring {
+  // No loan or promise outlasts the winter, and everyone begins the year in their old way.
+  claim every regular in @regulars { is_fresh(regular, @history) }
+
+  // The strangers never bring the side that more of the alley tilted to.
+  claim result.tilt is :left | :right
+  claim (old self).following(result.tilt)
+    == min((old self).following(:left), (old self).following(:right))
+
+  // They take the seats of ten people from one train, and nobody else moves.
+  claim result.leavers.size == 10 and has_no_repeats(result.leavers)
+  claim every leaver in result.leavers {
+    any was in old @regulars { was.person == leaver and was.train == result.train }
+  }
+
+  claim result.strangers == (old @elsewhere)[..10]
+  claim every seat, was in old @regulars {
+    person = @regulars[seat].person
+    person == successor(was.person, result.leavers, result.strangers)
+      and (person == was.person or @history.present_tilt(person) == result.tilt)
+  }
+
   var rng = dice.for_week(@seed, march, :arrivals)
   train = dice.pick(edit rng, Train.all)
   tilt: Tilt = if @following(:left) >= @following(:right) { :right } else { :left }
@@ -443,6 +487,19 @@ pub fn Alley.pass_winter(edit self, march: Week) -> Spring {
         and @history.has_had(now.person, now.old_way)
         and now.person
           == if at < seat { successor(was.person, leavers, strangers) } else { was.person }
+    }
+
+    invariant @history.continues(old @history)
+    invariant every at in 0..seat {
+      now = @regulars[at]
+      is_fresh(now, @history)
+        and (now.person == (old @regulars)[at].person or @history.habits[now.old_way].tilt == tilt)
+    }
+
+    // Changing this seat's habit leaves the earlier seats' alone, since they hold other people.
+    prove every at in 0..seat {
+      @regulars[at].person != regular.person
+        and @regulars[at].person != successor(regular.person, leavers, strangers)
     }
 
     takes_root = dice.roll(edit roots, rooting_chance) and regular.confidence == full_confidence

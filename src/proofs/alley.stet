@@ -17,15 +17,6 @@ proof fn a_train_has_twenty_different_riders(regulars: [Regular], train: Train) 
     == if train == :early { [] } else { regulars[20..] }
 }
 
-// Who has someone's seat in the spring.
-spec fn successor(person: Person, leavers: [Person], strangers: [Person]) -> Person {
-  if leavers.find(person) is some(place) and place < strangers.size {
-    strangers[place]
-  } else {
-    person
-  }
-}
-
 proof fn trading_places_repeats_nobody(
   autumn: [Regular],
   elsewhere: [Person],
