@@ -191,6 +191,12 @@ pub fn Alley.pass_week(edit self, week: Week, weather: Weather) {
     History.meet never called and History.imitate never called and History.follow_chalk never called
   }
 
+  // People meet only in a rush hour that it rained on, and the crowds mix exactly if there's a
+  // delay.
+  claim before History.meet(_, scene, _, _) {
+    any day in weather.days { is_set_in(scene, week, day) }
+  }
+
   // In a wet week, nobody changes their tilt unless they were soaked in that same week.
   claim if not weather.is_dry() {
     every person: Person {
@@ -238,6 +244,12 @@ pub fn Alley.pass_week(edit self, week: Week, weather: Weather) {
     if regular.narrow_weeks > 0 { regular.narrow_weeks -= 1 }
     if regular.early_weeks > 0 { regular.early_weeks -= 1 }
   }
+}
+
+spec fn is_set_in(scene: Scene, week: Week, day: Day) -> Bool {
+  scene.date == Date { week, weekday: day.weekday }
+    and (scene.crowd == :mixed) == day.is_delayed
+    and (day.sky == :downpour or (day.sky == :showers and scene.hour == :morning))
 }
 
 // All that has changed since a wet week's `earlier` moment is what the rain may change.

@@ -45,6 +45,10 @@ pub fn Game.give(edit self, order: Order) {
   claim if succeeds { @coins == old @coins - price(order) and @week == old @week }
   claim fails
     == (old @stage != :tending or warden.refusal(order, old @alley, old @coins) is not none)
+  claim if succeeds { warden.is_carried_out(order, @alley, old @alley) }
+
+  // No order reaches the alley that has no warden, or the comparison wouldn't be fair.
+  claim identical(@untended, old @untended)
 
   if @stage != :tending { fail Refusal.off_duty }
   if warden.refusal(order, @alley, @coins) is some(refusal) { fail refusal }

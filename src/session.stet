@@ -23,6 +23,9 @@ pub fn closing(game: Game) -> Page {
 
 // Returns none if the player is leaving.
 pub fn answer(edit game: Game, line: Str) -> Page? {
+  // A question or a mistake costs nothing, and takes no time.
+  claim identical(game, old game) or commands.parse(line) returns :next(_) | :orders(_)
+
   var page = Page.new()
   command = commands.parse(line) catch mistake {
     page.say(mistake.advice)

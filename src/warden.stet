@@ -1,5 +1,5 @@
 // What the warden may do, and what it costs.
-import ./alley { Alley, loan_weeks, persuasion_weeks }
+import ./alley { Alley, Regular, loan_weeks, persuasion_weeks }
 import ./cast { Person }
 import ./umbrella { Tilt }
 
@@ -30,7 +30,19 @@ pub type Refusal =
   | already_early(Person)
   | not_confident(Person)
 
+spec fn is_possible(order: Order, alley: Alley) -> Bool {
+  match order {
+    :lend(person) => any it in alley.regulars { it.person == person and it.narrow_weeks == 0 }
+    :chalk(tilt) => alley.chalk != tilt
+    :persuade(person) => any it in alley.regulars {
+      it.person == person and it.train == :late and it.early_weeks == 0 and it.confidence >= 6
+    }
+  }
+}
+
 pub fn refusal(order: Order, alley: Alley, coins: Coins) -> Refusal? {
+  claim (result is none) == (price(order) <= coins and is_possible(order, alley))
+
   match order {
     :lend(person) => {
       regular = alley.regulars[alley.seat_of(person) else return :not_here(person)]
@@ -45,6 +57,20 @@ pub fn refusal(order: Order, alley: Alley, coins: Coins) -> Refusal? {
   }
 
   if price(order) > coins { :too_dear(price(order)) } else { none }
+}
+
+// The order has been carried out, on its own person and nobody else, and has changed no habit.
+pub spec fn is_carried_out(order: Order, alley: Alley, earlier: Alley) -> Bool {
+  identical(alley.history, earlier.history)
+    and alley.dry_weeks == earlier.dry_weeks
+    and alley.chalk == (if order is :chalk(tilt) { tilt } else { earlier.chalk })
+    and every seat, was in earlier.regulars {
+      alley.regulars[seat] == match order {
+        :lend(person) if person == was.person => Regular { ..was, narrow_weeks: 2 }
+        :persuade(person) if person == was.person => Regular { ..was, early_weeks: 4 }
+        else => was
+      }
+    }
 }
 
 pub fn carry_out(order: Order, edit alley: Alley) {
