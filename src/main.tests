@@ -40,3 +40,21 @@ test "a reader that goes away ends the game with 141" with scenarios {
     expect process.wait_for_exit(1m) == 141
   })
 }
+
+test "the seed that's shown for a random game replays it" with scenarios {
+  with_tool(() => {
+    moves = "next 9\nchalk left\nnext 9\nwhy\n"
+    first = run_command("", input: moves).stdout
+    seed = first.words().last() else panic("it says goodbye")
+    expect first.contains("This is seed {seed}")
+    expect run_command("--seed {seed.trim_suffix(".")}", input: moves).stdout == first
+  })
+}
+
+test "a term is three years unless you choose another" with scenarios {
+  with_tool(() => {
+    said = run_command("--seed 1", input: "next 99\n".repeat(12)).stdout
+    expect said.contains("for 3 years") and said.contains("report for year 3")
+    expect said.contains("Your term is over") and not said.contains("year 4")
+  })
+}

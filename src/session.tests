@@ -107,3 +107,81 @@ test "after the term, time stands still but questions are answered" {
   expect reply(edit game, "look").contains("The warden's report for year 1")
   expect reply(edit game, "why").contains("Both were soaked.")
 }
+
+fn played(lines: [Str]) -> Game {
+  var game = Game.new(1, 2)
+  for line in lines { _ = reply(edit game, line) }
+  game
+}
+
+test "every encounter can be asked about, from the first to the last" {
+  var game = played(["next 4"])
+  last = game.alley.history.encounters.size
+  for number in [1, last] {
+    expect reply(edit game, "why {number}").starts_with("#{number}, on the")
+  }
+
+  for number in [-1, 0, last + 1, Int.min_value(), Int.max_value()] {
+    expect reply(edit game, "why {number}").starts_with("There's no encounter #{number}.")
+  }
+}
+
+test "the latest collision is told as it would be by number, with its year once that has passed" {
+  var game = played(["next 40", "next 4", "next"])
+  last =
+    game.alley.history.encounters.find_last_where(met => not met.is_dry) else panic("it rained")
+  expect reply(edit game, "why") == reply(edit game, "why {last + 1}")
+  expect reply(edit game, "why").lines()[0].contains(" of year 1,")
+}
+
+test "a persuaded regular is shown on the early train, wherever you look" {
+  var game = Game.new(1, 1)
+  verb = game.alley.history.tilt_of(:vera).verb
+  expect one_line(reply(edit game, "persuade vera"))
+    == "Vera, who {verb}, will take the early train for 4 weeks. That leaves 0 coins."
+  expect one_line(reply(edit game, "who vera")).starts_with(
+    "Vera, the magistrate, is 153 cm tall and stubborn, and takes the early train. "
+      + "Vera {verb}, with confidence 7 of 9. -"
+  )
+  expect between(reply(edit game, "people"), "The early train", "The late train")
+    .contains("Vera:7!")
+  expect reply(edit game, "look").contains("Up early  Vera")
+}
+
+test "who and persuade tell of someone's habit in the warden's own alley" (seed: Seed) {
+  var game = Game.new(seed, 1)
+  for _ in 0..12 {
+    for line in ["chalk duck", "next"] { _ = reply(edit game, line) }
+  }
+
+  for regular in copy game.alley.regulars {
+    name = regular.person.title()
+    tilt = game.alley.history.tilt_of(regular.person)
+    old_way = game.alley.history.habits[regular.old_way].tilt
+    ending = if tilt == old_way {
+      "."
+    } else {
+      ", but would go back to {old_way.doing} in a drought."
+    }
+
+    expect one_line(reply(edit game, "who {name}"))
+      .contains("{name} {tilt.verb}, with confidence {regular.confidence} of 9{ending} -")
+
+    var trial = copy game
+    _ = reply(edit trial, "next")
+    said = reply(edit trial, "persuade {name}")
+    if said.contains("will take") {
+      expect said.starts_with("{name}, who {trial.alley.history.tilt_of(regular.person).verb},")
+    }
+  }
+}
+
+test "waiting shows each week's diary and then the outlook, or the report once the year is over" {
+  var game = Game.new(1, 2)
+  weeks = reply(edit game, "next 3").lines().filter(line => line.contains(" of March, year 1"))
+  expect weeks.map(line => line.first_bytes(6)) == ["Week 1", "Week 2", "Week 3", "== Wee"]
+
+  _ = reply(edit game, "next 40")
+  expect game.week.number == 32
+  expect reply(edit game, "next 40").contains("The warden's report for year 1")
+}

@@ -1,9 +1,9 @@
 import ./calendar { Date, Week, first_week }
 import ./history { Crowd }
 
-fn scene(number: Int, crowd: Crowd) -> Scene {
+fn scene(number: Int, crowd: Crowd, year: Year = 1) -> Scene {
   Scene {
-    date: Date { week: Week { year: 1, number }, weekday: :tuesday },
+    date: Date { week: Week { year, number }, weekday: :tuesday },
     hour: :morning,
     crowd,
     chalk: :left,
@@ -68,4 +68,36 @@ test "a pass that took a narrow umbrella says so" {
   text = page.lines.join(" ")
   expect text.contains("Kit (171 cm, tilting left, narrow umbrella) met Cleo (169 cm, ducking).")
   expect text.contains("they needed 170 cm, and the alley has 185. They passed dry.")
+}
+
+test "a pass that took a difference in height says so" {
+  var history = hand_me_down(), page = Page.new()
+  history.arrive(:bram, :left, first_week)
+  history.meet(scene(5, :late), (:cleo, :ordinary), (:bram, :ordinary))
+  encounter(edit page, history, 5, 1)
+  expect page.lines.join(" ").starts_with(
+    "#6, on the morning of Tue 9 April, in the late crowd: Cleo (169 cm, ducking) met Bram (191 cm, "
+      + "tilting left). Side by side they needed 190 cm, and the alley has 185. One canopy was 47 cm "
+      + "above the other, and it takes 40 to clear. They passed dry."
+  )
+}
+
+test "a story that spans years dates each step, through relapses and back to the wall" {
+  var history = hand_me_down(), page = Page.new()
+  from_the_wall = history.habit_of(:kit)
+  history.resume(from_the_wall, Week { year: 2, number: 0 }, :winter)
+  history.resume(history.habit_of(:kit), Week { year: 2, number: 17 }, :dry_spell)
+  history.arrive(:olga, :right, Week { year: 3, number: 0 })
+  history.meet(scene(0, :early, year: 3), (:kit, :ordinary), (:olga, :ordinary))
+  encounter(edit page, history, 5, 3)
+  expect page.lines.join("\n").ends_with("""
+    Why Kit was tilting left:
+      - Kit went back to it in the dry week 2 of July, year 2.
+      - Kit went back to it in the winter before year 2.
+      - Kit was soaked by Lena on Tue 2 March of year 1 (#1), and read your chalk
+        on the wall.
+
+    Why Olga was tilting right:
+      - Olga brought it from another town in the spring of year 3.
+    """)
 }
