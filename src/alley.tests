@@ -103,6 +103,19 @@ test "the crowds settle on opposite sides, until a delay mixes them" {
 
 fn Alley.tilts(self) -> List<Tilt> { @regulars.map(regular => @history.tilt_of(regular.person)) }
 
+test "each seed has its own first habits, meetings and leavers" {
+  var one = Alley.new(1), two = Alley.new(2)
+  expect one.tilts() != two.tilts()
+
+  one.endure(week_of(:showers), 1)
+  two.endure(week_of(:showers), 1)
+  expect one.history.encounters.map(met => met.first.person)
+    != two.history.encounters.map(met => met.first.person)
+
+  march = Week { year: 2, number: 0 }
+  expect one.pass_winter(march).leavers != two.pass_winter(march).leavers
+}
+
 test "a dry month sends everyone back to their old ways" (seed: Seed) {
   var alley = Alley.new(seed)
   old_ways = alley.tilts()

@@ -18,8 +18,18 @@ table slot(purpose: Purpose) -> Int {
   :commute(weekday) => 5 + Int(weekday)
 }
 
+fn stream_of(week: Week, purpose: Purpose) -> Int {
+  (week.year * weeks_in_year + week.number) * purpose_count + slot(purpose)
+}
+
+pub proof fn no_dice_are_shared(week: Week, purpose: Purpose, other_week: Week, other: Purpose) {
+  claim if stream_of(week, purpose) == stream_of(other_week, other) {
+    week == other_week and purpose == other
+  }
+}
+
 pub fn for_week(seed: Seed, week: Week, purpose: Purpose) -> Rng {
-  random.stream(seed, (week.year * weeks_in_year + week.number) * purpose_count + slot(purpose))
+  random.stream(seed, stream_of(week, purpose))
 }
 
 pub fn roll(edit rng: Rng, percent: Int) -> Bool { rng.below(100) < percent }

@@ -33,3 +33,33 @@ test "the forecast is worth reading, but often wrong" {
   delayed = warned.count(week => week.days.any(day => day.is_delayed))
   expect 70 <= delayed * 100 / warned.size <= 95
 }
+
+// A week's sky on each day, in capitals if there's a delay, and then its forecast.
+fn sketch(week: Weather) -> Text {
+  days = week.days.map(day => {
+    letter = match day.sky {
+      :dry => "o"
+      :showers => "s"
+      :downpour => "p"
+    }
+
+    if day.is_delayed { letter.upper_ascii() } else { "{letter}" }
+  })
+
+  "{days.join("")} {week.forecast.outlook.name}{if week.forecast.warns_of_delays { "!" } else { "" }}"
+}
+
+// The game tells players that a seed brings its weather back, so a change here breaks their seeds.
+test "a seed has the weather that it always had" {
+  expect year_of(1).chunks(4).map(month => month.map(week => sketch(week)).join(", ")) == [
+    "ossoo unsettled, oooos unsettled!, spooo fine, ossso wet",
+    "sosso drenching, oooOo wet!, oosoo fine, ooSoo unsettled",
+    "oosso unsettled, sooSs wet!, sssoS wet, sossp wet",
+    "Oosoo unsettled, ooooo wet, OpsSO wet!, pSooS wet!",
+    "oooOo fine!, Ooooo fine!, oooOo wet, ooooo fine!",
+    "oooOO fine!, OoOOo fine!, Ooooo unsettled!, ooooo fine",
+    "Oosps wet, ooooO fine, oppsp wet, ooooo fine",
+    "psoos fine, sooso fine, ooooo wet, oosso wet",
+    "psOpP drenching!, oSPPS drenching, OPOpO wet!, oOpso wet!",
+  ]
+}
