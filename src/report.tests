@@ -26,7 +26,8 @@ test "the verdict changes at 100, 95, 85 and 75" {
   changes =
     List.filled_by(100, below => below + 1).filter(score => verdict(score) != verdict(score - 1))
   expect changes == [75, 85, 95, 100]
-  expect verdict(95).ends_with("That is a custom.")
+  expect [100, 95, 85, 75, 74].map(score => verdict(score).first_bytes(11))
+    == ["Not one wet", "The alley m", "Very nearly", "Two schools", "A month of "]
 }
 
 // One alley's year, added up as each week is played, without any of the report's own code.
@@ -100,14 +101,19 @@ fn expected_honours(year: Ledger) -> Text {
 // A year's ledger under a busy warden, and that of a second game whose warden really does nothing.
 data Trial { busy: Ledger, idle: Ledger }
 
-fn check_year(lines: [Text], trial: Trial) {
+fn check_year(game: Game, trial: Trial) {
+  lines = report_of(game)
   Trial { busy, idle } = trial
   for month in 0..9 {
     row = lines[3 + month]
     expect row.words().filter_map(word => word.to_int())
       == [busy.passings[month], busy.collisions[month], idle.collisions[month]]
-    expect row.ends_with("/") == (busy.collisions[month] > 0)
+    expect row.ends_with("/") == (busy.collisions[month] > 0) and row.size <= 78
   }
+
+  var crowds = Page.new()
+  diary.crowds(edit crowds, game.alley)
+  expect lines[13..15] == crowds.lines
 
   expect prose(lines).contains(
     "{expected_honours(busy)} In the big rains, {busy.score()}% of passings were dry, and 95% "
@@ -151,9 +157,9 @@ fn check_term(seed: Seed, years: Year) -> Text {
       idle: play_year(edit idle_game, is_busy: false),
     }
 
-    lines = report_of(game)
-    check_year(lines, trial)
-    expect prose(lines).contains("The end of your term") == (year == years)
+    check_year(game, trial)
+    check_year(idle_game, Trial { busy: trial.idle, idle: trial.idle })
+    expect prose(report_of(game)).contains("The end of your term") == (year == years)
     trials.push(trial)
   }
 
@@ -168,4 +174,10 @@ test "each of the four farewells is given when it's earned" {
   partings =
     List.filled_by(6, seed => check_term(seed, 1)) + List.filled_by(6, seed => check_term(seed, 2))
   expect Set.of(partings).size == 4
+}
+
+test "a score of exactly 95 makes a good year" {
+  var game = Game.new(137, 1)
+  expect play_year(edit game, is_busy: true).score() == 95  // If not, find a seed where it is.
+  expect prose(report_of(game)).contains("You had 1 good year out of 1")
 }
