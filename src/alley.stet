@@ -480,7 +480,7 @@ pub fn Alley.pass_winter(edit self, march: Week) -> Spring {
   train = dice.pick(edit rng, Train.all)
   tilt: Tilt = if @following(:left) >= @following(:right) { :right } else { :left }
   riders = @regulars.filter(regular => regular.train == train).map(regular => regular.person)
-  proof a_train_has_twenty_different_riders(@regulars, train)
+  proof a_train_fills_half_the_seats(@regulars, train)
   leavers = rng.sample(riders, strangers_each_spring)
   prove leavers.size == 10 and has_no_repeats(leavers)
   prove every leaver in leavers {

@@ -1,7 +1,7 @@
 // The lemmas that the alley's claims rest on.
 part of alley
 
-proof fn a_train_has_twenty_different_riders(regulars: [Regular], train: Train) {
+proof fn a_train_fills_half_the_seats(regulars: [Regular], train: Train) {
   require regulars.size == 40
   require every seat, regular in regulars {
     regular.train == if seat < 20 { :early } else { :late }
@@ -11,10 +11,6 @@ proof fn a_train_has_twenty_different_riders(regulars: [Regular], train: Train) 
     == if train == :early { regulars[..20] } else { regulars[20..] }
 
   prove regulars == regulars[..20] + regulars[20..]
-  prove regulars[..20].filter(regular => regular.train == train)
-    == if train == :early { regulars[..20] } else { [] }
-  prove regulars[20..].filter(regular => regular.train == train)
-    == if train == :early { [] } else { regulars[20..] }
 }
 
 proof fn trading_places_repeats_nobody(
