@@ -166,6 +166,10 @@ pub fn Alley.seat_of(self, person: Person) -> Size? {
 
 // How many of a crowd have this habit.
 pub fn Alley.following(self, tilt: Tilt, crowd: Crowd = :mixed) -> Int {
+  claim if crowd == :mixed {
+    result == @regulars.count(regular => @history.present_tilt(regular.person) == tilt)
+  }
+
   @regulars.count(regular => regular.is_in(crowd) and @history.tilt_of(regular.person) == tilt)
 }
 

@@ -21,6 +21,7 @@ pub type Game {
   pub readonly untended: Alley,  // the same people in the same weather, with no warden
 }
   claim every method { @seed == old @seed }
+  claim every method { @alley.history.continues((old @alley).history) }
 
 // A week that has just been played, and where its part of the history begins.
 pub data WeekLog {

@@ -150,7 +150,11 @@ pub fn History.habit_of(self, person: Person) -> HabitId {
   @latest.get(person) else panic("everyone in the alley has arrived")
 }
 
-pub fn History.tilt_of(self, person: Person) -> Tilt { @habits[@habit_of(person)].tilt }
+pub fn History.tilt_of(self, person: Person) -> Tilt {
+  claim @present_tilt(person) == result
+
+  @habits[@habit_of(person)].tilt
+}
 
 // Has two people pass each other, each following their present habit.
 pub fn History.meet(edit self, scene: Scene, a: (Person, Umbrella), b: (Person, Umbrella)) {

@@ -34,7 +34,12 @@ pub fn of_week(seed: Seed, week: Week) -> Weather uses nothing {
   Weather { days, forecast }
 }
 
-pub fn Weather.is_dry(self) -> Bool { @days.all(day => day.sky == :dry) }
+pub fn Weather.is_dry(self) -> Bool {
+  claim result == not any day in @days { day.sky is :showers | :downpour }
+
+  @days.all(day => day.sky == :dry)
+}
+
 pub fn Weather.was_foreseen(self) -> Bool { @forecast.outlook == outlook_of(@days) }
 
 fn days_of(seed: Seed, week: Week) -> List<Day> {
