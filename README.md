@@ -31,19 +31,44 @@ The same seed and the same lines give the same game, so you can try an experimen
     printf 'next 24\nchalk left\nnext 40\nnext 4\n' | tmp/main --seed 1 --years 1
 
 ## What's proved, and what's tested
+The proofs cover the game's state and its record, and stop where those are put into words. They
+don't rule out a panic.
+
 Proved:
 - In every recorded encounter, the two stay dry exactly when their umbrellas fit, at their own
   heights and with habits of their own. Two who tilt to the same side always fit, and so does a narrow umbrella.
 - The record is never rewritten, and tracing a habit back through it always reaches a beginning.
 - A week's weather and forecast come from the seed and the date alone, and the seed never changes.
-- Without rain, nobody meets, copies anyone or reads the wall.
-- An order costs exactly its price, which is never more than you have. A refused one changes nothing.
-- There are always forty places in the alley. That different people fill them is only tested.
+  No order touches the alley that has no warden.
+- People meet only in a rush hour that it rained on, and in a mixed crowd exactly on a day with a
+  delay. That everyone but an odd one out does meet someone is only tested.
+- Without rain, nobody copies anyone or reads the wall, and the only change of tilt is back to an old
+  way, which is a habit that that person really had.
+- In a wet week, only someone who was soaked in that week can end it with another tilt. When they
+  change, and whom they copy, is only tested.
+- After four dry weeks in a row, everyone is in their old way, with no confidence.
+- While you're on duty, an order is accepted exactly when you can pay for it and it makes sense. It
+  costs exactly its price, and does its one thing: a loan for two weeks, a promise for four or a hint
+  for one. The prices themselves are only tested.
+- A refused order, a question or a mistake changes nothing. Telling which a line is, is only tested.
+- There are always forty regulars, and they're forty different people.
+- Winter ends every loan and promise, and leaves everyone in their old way. Which habits become old
+  ways first is only tested.
+- Each spring, ten strangers replace ten people of one train. They tilt left or right, and never to
+  the side that more of the alley did.
 
 Checked each time that a habit is recorded, with a proof that nothing gets past the check:
 - Someone who copied was really soaked, and copied the person who soaked them or one who passed dry
   in the same crowd and rush hour. Someone who read the wall was soaked while that hint was on it.
 
-Only tested: the wording of explanations (by asking about each encounter that they cite), how
-confidence rises and falls, that a dry month sends everyone back to their old ways, what each order
-does, winter and the strangers, the report's figures, and that each kind of order helps.
+Only tested:
+- How confidence rises and falls, whom people copy, who reads the wall and whose habit takes root. A
+  plain model, in src/rules.tests, follows everyone through years of showers, droughts and winters.
+  The chances are measured to within a few points for the wall, and 8 for taking root.
+- The wording of explanations, by asking about each encounter that they cite.
+- The diary, the outlook and the report, against figures that are worked out separately. "With no
+  warden" is compared with a second game in which the warden does nothing.
+- The allowance, how often it rains and the forecast is right, and that each kind of order helps.
+
+Most of the spacing of the pages, and the lengths of the report's bars, aren't checked. That lines fit in
+80 columns is tested.
