@@ -379,6 +379,7 @@ fn Alley.recover(edit self, soaking: Part, example: Part, reads_chalk: Bool) {
 }
 
 fn Alley.forget(edit self, week: Week) {
+  claim @dry_weeks == old @dry_weeks + 1
   claim differ_only_in_confidence(@regulars, old @regulars)
   claim every regular in @regulars {
     if regular.confidence == 0 {
