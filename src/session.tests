@@ -185,3 +185,9 @@ test "waiting shows each week's diary and then the outlook, or the report once t
   expect game.week.number == 32
   expect reply(edit game, "next 40").contains("The warden's report for year 1")
 }
+
+test "a stray comma is a mistake, and doesn't let a week pass" {
+  var game = Game.new(1, 1)
+  expect reply(edit game, ",").starts_with("I didn't follow that.")
+  expect game == Game.new(1, 1)
+}
