@@ -191,3 +191,25 @@ test "a stray comma is a mistake, and doesn't let a week pass" {
   expect reply(edit game, ",").starts_with("I didn't follow that.")
   expect game == Game.new(1, 1)
 }
+
+// Every command has a word or is "?", so no other line may cost a coin or a week.
+test "of the lines with no letter in them, only a blank one changes the game" {
+  keys = List.filled_by(128, code => u8(code)).filter(key => not key.is_letter())
+  fresh = Game.new(1, 1)
+  var game = copy fresh, changing = List<Text>(), blank = List<Text>()
+  for first in keys {
+    for second in keys {
+      for line in ["{Char(first)}{Char(second)}", "{Char(first)} {Char(second)}"] {
+        _ = reply(edit game, line)
+        if line.is_blank() { blank.push(line) }
+        if game != fresh {
+          changing.push(line)
+          game = copy fresh
+        }
+      }
+    }
+  }
+
+  expect changing.filter(line => not line.is_blank()) == []
+  expect changing == blank
+}
