@@ -26,10 +26,12 @@ pub table Mistake | advice: Str {
 }
 
 pub fn parse(line: Str) -> Command {
+  if line.is_blank() { return :next(1) }
+
   lowered = line.lower_ascii().replace(",", " ")
   words = lowered.words().list()
   match words {
-    [] | ["next" | "n"] => :next(1)
+    ["next" | "n"] => :next(1)
     ["next" | "n", count] => :next(weeks(count) else fail Mistake.weeks)
     ["chalk", word] => :orders([:chalk(Tilt.from_name(word) else fail Mistake.tilt)])
     ["chalk", ..] => fail Mistake.tilt
