@@ -213,3 +213,11 @@ test "of the lines with no letter in them, only a blank one changes the game" {
   expect changing.filter(line => not line.is_blank()) == []
   expect changing == blank
 }
+
+test "a borrower whose habit worked is copied, and the help doesn't say otherwise" {
+  var game = played(["lend ada", "next"])
+  expect one_line(reply(edit game, "who sam")).contains("copied Ada, who passed Femi dry (#27)")
+  expect one_line(reply(edit game, "why 27"))
+    .contains("Ada (158 cm, tilting left, narrow umbrella)")
+  expect not one_line(reply(edit game, "help")).contains("it soaks nobody, and teaches nobody")
+}
