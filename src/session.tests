@@ -1,6 +1,7 @@
 import ./cast { Person }
 import ./dice { Seed }
-import ./umbrella { Tilt }
+import ./history { Encounter }
+import ./umbrella { Stance, Tilt, fit }
 
 fn reply(edit game: Game, line: Str) -> Text {
   (answer(edit game, line) else panic("the test didn't quit")).lines.join("\n")
@@ -220,4 +221,32 @@ test "a borrower whose habit worked is copied, and the help doesn't say otherwis
   expect one_line(reply(edit game, "why 27"))
     .contains("Ada (158 cm, tilting left, narrow umbrella)")
   expect not one_line(reply(edit game, "help")).contains("it soaks nobody, and teaches nobody")
+}
+
+fn needed_a_loan(met: Encounter) -> Bool {
+  stances = [met.first, met.second].map(it => Stance { ..it.stance, umbrella: :ordinary })
+  met.is_dry and not fit(stances[0], stances[1])
+}
+
+// The model in rules.tests follows what such a pass does to confidence.
+test "a loan does what the help says" (seed: Seed) {
+  var game = Game.new(seed, 1)
+  expect one_line(between(reply(edit game, "help"), "1 coin ", "persuade"))
+    == "A narrow umbrella for 2 weeks. It fits past anyone, but a pass that needed it teaches nobody."
+
+  for week in 0..36 {
+    _ = reply(edit game, "lend {Person.all[week].name} {Person.all[39 - week].name}")
+    _ = reply(edit game, "next")
+  }
+
+  history = game.alley.history
+  for met in history.encounters {
+    if [met.first, met.second].any(it => it.stance.umbrella == :narrow) { expect met.is_dry }
+  }
+
+  for habit in history.habits {
+    if habit.source is :copied(_, example) {
+      expect not needed_a_loan(history.encounters[example.encounter])
+    }
+  }
 }
