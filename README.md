@@ -14,7 +14,7 @@ Each week you see both crowds and a doubtful forecast. You get 2 coins a week, a
 
 | Type | Coins | What it does |
 |-|-|-|
-| `lend ada` | 1 | Lends a narrow umbrella for two weeks. It fits past anyone, so it soaks nobody, and teaches nobody. |
+| `lend ada` | 1 | Lends a narrow umbrella for two weeks. It fits past anyone, but a pass that needed it teaches nobody. |
 | `persuade vera` | 2 | Moves a confident regular to the early train for four weeks, to spread a habit or catch one. |
 | `chalk left` | 3 | Puts a hint on the wall for a week. Only the soaked and shaken read it. |
 | Enter, `next 4` | | Lets a week pass, or several. |

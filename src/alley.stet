@@ -348,7 +348,7 @@ fn Alley.walk(edit self, scene: Scene, order: [Int], edit rng: Rng) {
   }
 }
 
-// A pass that took a narrow umbrella teaches nobody anything.
+// A pass that needed a narrow umbrella teaches nobody anything.
 pub fn habits_worked(encounter: Encounter) -> Bool {
   fit(
     Stance { ..encounter.first.stance, umbrella: :ordinary },

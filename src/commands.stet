@@ -64,7 +64,7 @@ pub fn help() -> Text {
   """
     You get {allowance} coins a week, and your purse holds {purse_size}.
       lend NAME...      {lending_price} coin   A narrow umbrella for {loan_weeks} weeks. It fits past anyone,
-                                 so it soaks nobody, and teaches nobody.
+                                 but a pass that needed it teaches nobody.
       persuade NAME...  {persuasion_price} coins  A confident regular takes the early train for {persuasion_weeks}
                                  weeks, and may spread a habit there, or catch one.
       chalk TILT        {chalk_price} coins  left, right, lift or duck, on the wall for a week.
