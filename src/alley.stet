@@ -201,6 +201,13 @@ pub fn Alley.pass_week(edit self, week: Week, weather: Weather) {
     any day in weather.days { is_set_in(scene, week, day) }
   }
 
+  // They're regulars of that crowd, with the umbrellas and the wall that the warden left them.
+  claim before History.meet(_, scene, a, b) {
+    scene.chalk == old @chalk
+      and walks_with(a.0, a.1, scene.crowd, old @regulars)
+      and walks_with(b.0, b.1, scene.crowd, old @regulars)
+  }
+
   // In a wet week, nobody changes their tilt unless they were soaked in that same week.
   claim if not weather.is_dry() {
     every person: Person {
@@ -256,9 +263,19 @@ spec fn is_set_in(scene: Scene, week: Week, day: Day) -> Bool {
     and (day.sky == :downpour or (day.sky == :showers and scene.hour == :morning))
 }
 
+spec fn walks_with(person: Person, umbrella: Umbrella, crowd: Crowd, regulars: [Regular]) -> Bool {
+  any regular in regulars {
+    regular.person == person
+      and (umbrella == :narrow) == (regular.narrow_weeks > 0)
+      and (crowd == :mixed
+        or (crowd == :early) == (regular.train == :early or regular.early_weeks > 0))
+  }
+}
+
 // All that has changed since a wet week's `earlier` moment is what the rain may change.
 spec fn Alley.has_only_learned_since(self, earlier: Alley) -> Bool {
   @dry_weeks == 0
+    and @chalk == earlier.chalk
     and differ_only_in_confidence(@regulars, earlier.regulars)
     and @history.continues(earlier.history)
     and @history.has_only_lessons(earlier.history.habits.size, earlier.history.encounters.size)
