@@ -66,6 +66,10 @@ pub fn Game.play_week(edit self) -> WeekLog {
     week == old @week and skies == weather.of_week(old @seed, week)
   }
 
+  // Both alleys live through that week.
+  claim has_been_through(result.weather, @alley, old @alley)
+  claim has_been_through(result.weather, @untended, old @untended)
+
   claim @week == if (old @week).is_last_of_year() { old @week } else { (old @week).next() }
 
   log = WeekLog {
@@ -84,6 +88,15 @@ pub fn Game.play_week(edit self) -> WeekLog {
   }
 
   log
+}
+
+spec fn has_been_through(weather: Weather, alley: Alley, earlier: Alley) -> Bool {
+  alley.dry_weeks == (if weather.is_dry() { earlier.dry_weeks + 1 } else { 0 })
+    and alley.chalk is none
+    and every seat, was in earlier.regulars {
+      alley.regulars[seat].narrow_weeks == max(was.narrow_weeks - 1, 0)
+        and alley.regulars[seat].early_weeks == max(was.early_weeks - 1, 0)
+    }
 }
 
 pub fn Game.pass_winter(edit self) -> Spring {
