@@ -5,6 +5,19 @@
 - The spec doesn't ask for saved games, so there are none. A seed and the same commands replay a game.
 - The spec fixes only a seed's weather. The strangers' names and train are fixed too, but their habit
   is the opposite of the alley's, so it depends on how you played.
+- Should a fair experiment fix more than the weather? Both crowds share a day's dice for copying and
+  reading the wall, so an order can change the luck of people it never reaches. On seed 1, `lend ada`
+  on the early train changes the late crowd's first week, which has no delay. Dice for each person
+  would stop that, but would change every seed's game, though not its weather.
+- Should the diary name someone who changed tilt and changed back in one week? It does, under "Took
+  to", so a busy week seems to win more converts than it did. It could list only those who end the
+  week with another tilt.
+- Should the year's verdict look at the crowds? It goes by November's score alone, so "Two schools of
+  thought" can follow a picture of forty people who came to agree during the month, as on seed 8.
+- Should an order cost less, or warn you, when winter will cut it short? In November's last week, a
+  promise still costs 2 coins and is announced for four weeks.
+- Should a tie between left and right be settled by the seed? The strangers always tilt right then,
+  and with no warden about one first year in six ends in a tie.
 
 ## Rules that must always hold
 1. Two people pass dry exactly when their umbrellas fit, given their heights and tilts.

@@ -42,6 +42,8 @@ Proved:
   No order touches the alley that has no warden.
 - People meet only in a rush hour that it rained on, and in a mixed crowd exactly on a day with a
   delay. That everyone but an odd one out does meet someone is only tested.
+- Those who meet are regulars of that crowd. Borrowers, and nobody else, carry narrow umbrellas, the
+  persuaded walk with the early crowd, and the wall says what you chalked.
 - Without rain, nobody copies anyone or reads the wall, and the only change of tilt is back to an old
   way, which is a habit that that person really had.
 - In a wet week, only someone who was soaked in that week can end it with another tilt. When they
@@ -68,6 +70,8 @@ Only tested:
 - The wording of explanations, by asking about each encounter that they cite.
 - The diary, the outlook and the report, against figures that are worked out separately. "With no
   warden" is compared with a second game in which the warden does nothing.
+- That a typed line gives the orders that it names or lets that many weeks pass, and that winter
+  comes to both alleys between the years.
 - The allowance, how often it rains and the forecast is right, and that each kind of order helps.
 
 Most of the spacing of the pages, and the lengths of the report's bars, aren't checked. That lines fit in

@@ -1,5 +1,5 @@
 // All of the game's chance. Each purpose has its own dice for each week, so a roll that's made or
-// skipped in one place never shifts the rolls in another.
+// skipped for one purpose never shifts another's. A day's commute is one purpose, for both crowds.
 import random { Rng }
 import ./calendar { Week, Weekday, weeks_in_year }
 
