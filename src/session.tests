@@ -286,3 +286,18 @@ test "a seed and the same lines give the game that they always gave" {
   expect scores == [100, 74]
   expect fingerprint(game.alley.history) == 9229037398283837657
 }
+
+test "someone who changed tilt and changed back isn't said to have taken to it" {
+  var game = Game.new(28, 1), other = Game.new(11, 1)
+  expect one_line(between(reply(edit game, ""), "mixed the crowds", "Ask why"))
+    == "Took to tilting left: Quinn, Bea, Fern, Umar, Hana, Ada, Dot, Lena and Nadia. "
+      + "Took to tilting right: Milo, Lars, Emil, June, Cyril, Greta, Dev and Mei. "
+      + "Took to ducking: Cleo, Tilda, Kit and Gus."
+  expect one_line(between(reply(edit other, ""), "7 collisions in 20 passings", "Ask why"))
+    == "Took to tilting left: Emil and Fern. "
+      + "Took to tilting right: Greta, Hugo, Lena, Kit and Ned. Took to ducking: Umar."
+
+  // Femi began the week lifting, but the story still tells of the change back.
+  expect one_line(reply(edit game, "who femi"))
+    .contains("Femi lifts, with confidence 2 of 9. - Femi was soaked by Ada on Fri 5 March (#66)")
+}
