@@ -60,8 +60,9 @@ fn expected_day(weekday: Weekday, met: [Encounter]) -> Text {
   "{weekday.title} {sky} {outcome}{delay}"
 }
 
-// Everything that a week's diary should say after its heading.
-fn expected_entries(alley: Alley, log: WeekLog) -> List<Text> {
+// Everything that a week's diary should say after its heading. `earlier` is the alley as the week
+// began.
+fn expected_entries(alley: Alley, earlier: Alley, log: WeekLog) -> List<Text> {
   history = alley.history
   var entries = List<Text>()
   for weekday in Weekday.all {
@@ -69,8 +70,13 @@ fn expected_entries(alley: Alley, log: WeekLog) -> List<Text> {
     if not met.is_empty() { entries.push(expected_day(weekday, met)) }
   }
 
-  var changed = List<Person>()
-  for habit in history.habits[log.first_habit..] { changed.push_unique(habit.person) }
+  // The two alleys say who is named. The record only puts them in the order that they first
+  // changed.
+  order = history.habits[log.first_habit..].map(habit => habit.person)
+  changed = alley.regulars
+    .map(regular => regular.person)
+    .filter(person => history.tilt_of(person) != earlier.history.tilt_of(person))
+    .sorted_by(person => order.find(person) else panic("every change is on record"))
   verb = if entries.is_empty() { "Went back to" } else { "Took to" }
   for tilt in Tilt.all {
     takers = changed.filter(person => history.tilt_of(person) == tilt)
@@ -86,15 +92,19 @@ fn expected_entries(alley: Alley, log: WeekLog) -> List<Text> {
   entries
 }
 
-test "each week's diary tells what happened in that week" (seed: Seed) {
-  var game = Game.new(seed, 1)
-  while game.stage == :tending {
+test "each week's diary tells what happened in that week" (seed: Seed, is_busy: Bool) {
+  var game = Game.new(seed, 2)
+  while game.stage != :retired {
+    if game.stage == :year_end { _ = game.pass_winter() }
+    if is_busy { meddle(edit game) }
+    earlier = copy game.alley
     log = game.play_week()
     var page = Page.new()
     week(edit page, game.alley, log)
-    var heading = "Week {log.week.number % 4 + 1} of {log.week.month().title}, year 1."
+    var heading =
+      "Week {log.week.number % 4 + 1} of {log.week.month().title}, year {log.week.year}."
     if log.weather.is_dry() { heading.add(" {dry_remark(game.alley.dry_weeks)}") }
-    expect prose(page.lines) == prose([heading] + expected_entries(game.alley, log))
+    expect prose(page.lines) == prose([heading] + expected_entries(game.alley, earlier, log))
   }
 }
 
