@@ -9,9 +9,6 @@
   reading the wall, so an order can change the luck of people it never reaches. On seed 1, `lend ada`
   on the early train changes the late crowd's first week, which has no delay. Dice for each person
   would stop that, but would change every seed's game, though not its weather.
-- Should the diary name someone who changed tilt and changed back in one week? It does, under "Took
-  to", so a busy week seems to win more converts than it did. It could list only those who end the
-  week with another tilt.
 - Should the year's verdict look at the crowds? It goes by November's score alone, so "Two schools of
   thought" can follow a picture of forty people who came to agree during the month, as on seed 8.
 - Should an order cost less, or warn you, when winter will cut it short? In November's last week, a
@@ -27,6 +24,8 @@
 5. A dry month sends everyone back to their old ways.
 6. I never spend more than I have, and a question or a refused order costs me nothing.
 7. There are always forty regulars.
+8. Whoever the diary says took to a tilt, or went back to one, ends that week with it and began that
+   week with another. Nobody whose tilt differs at the week's end is left out.
 
 ## Other rules
 - A year is March to November, with four weeks of five days in each month. Winter is skipped.
@@ -50,3 +49,5 @@
 - `lend` and `persuade` take several names. An unknown name refuses the whole line, while any other
   refusal skips just that person.
 - New chalk replaces the old, at the full price.
+- The diary lists people in the order that they first changed that week. `why`, `who`, "Most copied"
+  and "Your chalk" go by every change, even one that was undone within the week.

@@ -129,7 +129,7 @@ pub fn week(edit page: Page, alley: Alley, log: WeekLog) {
     }
   }
 
-  changes(edit page, alley.history.habits[log.first_habit..])
+  changes(edit page, alley.history.net_changes(log.first_habit))
   if encounters.find_last_where(encounter => not encounter.is_dry) is some(at) {
     page.line("  Ask why: {stories.headline(alley.history, log.first_encounter + at)}")
   }
@@ -156,11 +156,10 @@ fn wet_day(edit page: Page, day: Day, of_week: [Encounter]) {
   page.line("  {day.weekday.title}  {day.sky.name.pad_end(10)}{outcome}{delay}")
 }
 
-// Lists everyone who took up a habit, under the one that they ended the week with.
+// Lists the owners of these habits, with a line for each tilt.
 fn changes(edit page: Page, habits: [Habit]) {
-  latest = Map.of(habits, habit => (habit.person, habit)).values()
   for tilt in Tilt.all {
-    takers = latest.filter(habit => habit.tilt == tilt)
+    takers = habits.filter(habit => habit.tilt == tilt)
     if takers.is_empty() { continue }
     verb = if takers[0].source is :resumed(_, _) { "Went back to" } else { "Took to" }
     page.say("{verb} {tilt.doing}: {names(takers.map(habit => habit.person))}.", label: "  ")

@@ -156,6 +156,18 @@ pub fn History.tilt_of(self, person: Person) -> Tilt {
   @habits[@habit_of(person)].tilt
 }
 
+// The tilt that someone had until habit `id` was recorded, or none if they hadn't yet come.
+fn History.tilt_before(self, id: HabitId, person: Person) -> Tilt? {
+  @habits[..id].last_where(habit => habit.person == person)?.tilt
+}
+
+// The present habits of those who have another tilt than they had before habit `first`, in the
+// order that they first changed.
+pub fn History.net_changes(self, first: HabitId) -> List<Habit> {
+  latest = Map.of(@habits[first..], habit => (habit.person, habit)).values()
+  latest.filter(habit => habit.tilt != @tilt_before(first, habit.person))
+}
+
 // Has two people pass each other, each following their present habit.
 pub fn History.meet(edit self, scene: Scene, a: (Person, Umbrella), b: (Person, Umbrella)) {
   require a.0 != b.0
