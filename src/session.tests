@@ -301,3 +301,19 @@ test "someone who changed tilt and changed back isn't said to have taken to it" 
   expect one_line(reply(edit game, "who femi"))
     .contains("Femi lifts, with confidence 2 of 9. - Femi was soaked by Ada on Fri 5 March (#66)")
 }
+
+fn idle_verdict(seed: Seed) -> Text {
+  var game = Game.new(seed, 1)
+  _ = reply(edit game, "next 40")
+  between(one_line(reply(edit game, "next 4")), "%. ", " ==")
+}
+
+test "an alley that came to agree during November isn't called two schools of thought" {
+  // These score 79, 86 and 75, and end with 40, 40 and 36 tilting left.
+  expect idle_verdict(each(8, 5, 6294))
+    == "They found their custom in the end, but too late to keep November dry."
+
+  // The first scores 75 with 35 tilting right, and the second 64 with all 40.
+  expect idle_verdict(6046) == "Two schools of thought, and both of them damp."
+  expect idle_verdict(2) == "A month of locked spokes. The dry cleaner sends you a ham."
+}
