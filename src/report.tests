@@ -98,6 +98,20 @@ fn expected_honours(year: Ledger) -> Text {
   prose(page.lines)
 }
 
+// The verdict that goes with a score and with the crowds' letters, as a player sees them.
+fn expected_verdict(score: Int, letters: Str) -> Text {
+  has_one_side = ["l", "r"].any(side => letters.lower_ascii().count(side) >= 36)
+  match score {
+    100 => "Not one wet collar. People bring their children to watch."
+    95..=99 => "The alley moves like one animal. That is a custom."
+    75..=94 if has_one_side =>
+      "They found their custom in the end, but too late to keep November dry."
+    85..=94 => "Very nearly a custom, with some dripping at the edges."
+    75..=84 => "Two schools of thought, and both of them damp."
+    else => "A month of locked spokes. The dry cleaner sends you a ham."
+  }
+}
+
 // A year's ledger under a busy warden, and that of a second game whose warden really does nothing.
 data Trial { busy: Ledger, idle: Ledger }
 
@@ -115,10 +129,12 @@ fn check_year(game: Game, trial: Trial) {
   diary.crowds(edit crowds, game.alley)
   expect lines[13..15] == crowds.lines
 
+  letters = lines[13..15].map(row => row.words().list()[1]).join("")
+  expect letters.size == 40
   expect prose(lines).contains(
     "{expected_honours(busy)} In the big rains, {busy.score()}% of passings were dry, and 95% "
       + "makes a good year. With no warden, in the same weather, it would have been "
-      + "{idle.score()}%. {verdict(busy.score())}"
+      + "{idle.score()}%. {expected_verdict(busy.score(), letters)}"
   )
 }
 
