@@ -9,8 +9,6 @@
   reading the wall, so an order can change the luck of people it never reaches. On seed 1, `lend ada`
   on the early train changes the late crowd's first week, which has no delay. Dice for each person
   would stop that, but would change every seed's game, though not its weather.
-- Should the year's verdict look at the crowds? It goes by November's score alone, so "Two schools of
-  thought" can follow a picture of forty people who came to agree during the month, as on seed 8.
 - Should an order cost less, or warn you, when winter will cut it short? In November's last week, a
   promise still costs 2 coins and is announced for four weeks.
 - Should a tie between left and right be settled by the seed? The strangers always tilt right then,
@@ -51,3 +49,5 @@
 - New chalk replaces the old, at the full price.
 - The diary lists people in the order that they first changed that week. `why`, `who`, "Most copied"
   and "Your chalk" go by every change, even one that was undone within the week.
+- The verdict goes by November's score, with one exception. A year that scores 75 to 94, and ends with
+  at least 36 tilting left or at least 36 tilting right, "found their custom in the end".

@@ -6,6 +6,7 @@ import ./diary
 import ./game { Game }
 import ./history { Encounter, History }
 import ./page { Page, names }
+import ./umbrella { Tilt }
 import ./weather
 
 data Tally { passings: Int, collisions: Int }
@@ -40,12 +41,14 @@ pub fn score(alley: Alley, year: Year) -> Int { in_month(alley, year, :november)
 // A score this high makes a good year.
 pub const good_score = 95
 
-table verdict(score: Int) -> Str {
-  100             => "Not one wet collar. People bring their children to watch."
-  good_score..=99 => "The alley moves like one animal. That is a custom."
-  85..=94         => "Very nearly a custom, with some dripping at the edges."
-  75..=84         => "Two schools of thought, and both of them damp."
-  else            => "A month of locked spokes. The dry cleaner sends you a ham."
+// `commonest` is the tilt that most people end November with, and `following` is how many do.
+table verdict(score: Int, commonest: Tilt, following: Int) -> Str {
+  100             | _               | _       => "Not one wet collar. People bring their children to watch."
+  good_score..=99 | _               | _       => "The alley moves like one animal. That is a custom."
+  75..=94         | :left or :right | 36..=40 => "They found their custom in the end, but too late to keep November dry."
+  85..=94         | _               | _       => "Very nearly a custom, with some dripping at the edges."
+  75..=84         | _               | _       => "Two schools of thought, and both of them damp."
+  _               | _               | _       => "A month of locked spokes. The dry cleaner sends you a ham."
 }
 
 pub fn year_end(edit page: Page, game: Game) {
@@ -61,7 +64,8 @@ pub fn year_end(edit page: Page, game: Game) {
     "In the big rains, {score(game.alley, year)}% of passings were dry, and {good_score}% makes a good year. "
       + "With no warden, in the same weather, it would have been {score(game.untended, year)}%."
   )
-  page.say(verdict(score(game.alley, year)))
+  tilt = game.alley.commonest_tilt()
+  page.say(verdict(score(game.alley, year), tilt, game.alley.following(tilt)))
   if game.stage == :retired { farewell(edit page, game) }
 }
 

@@ -1,6 +1,5 @@
 import ./dice { Seed }
 import ./game { WeekLog }
-import ./umbrella { Tilt }
 
 test "a score is rounded down, so one collision spoils 100" {
   expect Tally { passings: 600, collisions: 1 }.percent_dry() == 99
@@ -22,11 +21,12 @@ test "an award goes by the count, and not by who was mentioned first" {
   expect page.lines == ["A Joss, the weather clerk, 3 times"]
 }
 
-test "the verdict changes at 100, 95, 85 and 75" {
+test "a divided alley's verdict changes at 100, 95, 85 and 75" {
+  verdicts = List.filled_by(101, score => verdict(score, :left, 20))
   changes =
-    List.filled_by(100, below => below + 1).filter(score => verdict(score) != verdict(score - 1))
+    List.filled_by(100, below => below + 1).filter(score => verdicts[score] != verdicts[score - 1])
   expect changes == [75, 85, 95, 100]
-  expect [100, 95, 85, 75, 74].map(score => verdict(score).first_bytes(11))
+  expect [100, 95, 85, 75, 74].map(score => verdicts[score].first_bytes(11))
     == ["Not one wet", "The alley m", "Very nearly", "Two schools", "A month of "]
 }
 
@@ -109,6 +109,16 @@ fn expected_verdict(score: Int, letters: Str) -> Text {
     85..=94 => "Very nearly a custom, with some dripping at the edges."
     75..=84 => "Two schools of thought, and both of them damp."
     else => "A month of locked spokes. The dry cleaner sends you a ham."
+  }
+}
+
+test "every score gets its verdict, however many share a tilt, and lifting and ducking don't count" {
+  for (tilt, letter) in [(Tilt.left, "l"), (:right, "r"), (:lift, "u"), (:duck, "d")] {
+    for following in 10..=40 {
+      for score in 0..=100 {
+        expect verdict(score, tilt, following) == expected_verdict(score, letter.repeat(following))
+      }
+    }
   }
 }
 
