@@ -317,3 +317,30 @@ test "an alley that came to agree during November isn't called two schools of th
   expect idle_verdict(6046) == "Two schools of thought, and both of them damp."
   expect idle_verdict(2) == "A month of locked spokes. The dry cleaner sends you a ham."
 }
+
+test "an order that winter will cut short is announced for the weeks that it has" {
+  var game = Game.new(2, 1), answers = List<Text>()
+  _ = reply(edit game, "next 40")
+  weeks: List<List<Str>> = [
+    ["persuade vera"],
+    ["persuade cyril"],
+    ["lend ada", "persuade hana"],
+    ["lend bram", "persuade alf"],
+  ]
+  for orders in weeks {
+    for order in orders { answers.push(one_line(reply(edit game, order))) }
+    _ = reply(edit game, "")
+  }
+
+  expect answers == [
+    "Vera, who tilts right, will take the early train for 4 weeks. That leaves 4 coins.",
+    "Cyril, who tilts right, will take the early train for 3 weeks, until winter. That leaves 4 coins.",
+    "Ada borrows a narrow umbrella for 2 weeks. That leaves 5 coins.",
+    "Hana, who tilts right, will take the early train for 2 weeks, until winter. That leaves 3 coins.",
+    "Bram borrows a narrow umbrella for 1 week, until winter. That leaves 4 coins.",
+    "Alf, who tilts right, will take the early train for 1 week, until winter. That leaves 2 coins.",
+  ]
+
+  expect one_line(reply(edit game, "look"))
+    .contains("it would have been 64%. They found their custom in the end")
+}
