@@ -344,3 +344,33 @@ test "an order that winter will cut short is announced for the weeks that it has
   expect one_line(reply(edit game, "look"))
     .contains("it would have been 64%. They found their custom in the end")
 }
+
+// Gives an order in a copy of the game, and counts the weeks whose outlook lists it under `label`.
+fn check_weeks_told(game: Game, order: Str, label: Str, full_weeks: Int) {
+  var trial = copy game, weeks = 0
+  told = between(one_line(reply(edit trial, order)), " for ", ". That leaves")
+  while trial.stage == :tending and reply(edit trial, "look").contains(label) {
+    weeks += 1
+    _ = reply(edit trial, "next")
+    if trial.stage == :year_end { _ = reply(edit trial, "next") }
+  }
+
+  ending = if weeks < full_weeks { ", until winter" } else { "" }
+  expect told == weeks.with_noun("week", "weeks") + ending
+}
+
+test "in any week of a term, a loan or a promise lasts for the weeks that you're told" (
+  seed: Seed,
+) {
+  var game = Game.new(seed, 2)
+  while game.stage != :retired {
+    if game.stage == :year_end { _ = reply(edit game, "next") }
+    borrower = game.alley.regulars[game.week.number].person
+    check_weeks_told(game, "lend {borrower.name}", "Lent to", full_weeks: 2)
+    if game.alley.regulars.first_where(it => it.train == :late and it.is_confident()) is some(it) {
+      check_weeks_told(game, "persuade {it.person.name}", "Up early", full_weeks: 4)
+    }
+
+    _ = reply(edit game, "next")
+  }
+}
