@@ -9,8 +9,6 @@
   reading the wall, so an order can change the luck of people it never reaches. On seed 1, `lend ada`
   on the early train changes the late crowd's first week, which has no delay. Dice for each person
   would stop that, but would change every seed's game, though not its weather.
-- Should an order cost less, or warn you, when winter will cut it short? In November's last week, a
-  promise still costs 2 coins and is announced for four weeks.
 - Should a tie between left and right be settled by the seed? The strangers always tilt right then,
   and with no warden about one first year in six ends in a tie.
 
@@ -24,6 +22,7 @@
 7. There are always forty regulars.
 8. Whoever the diary says took to a tilt, or went back to one, ends that week with it and began that
    week with another. Nobody whose tilt differs at the week's end is left out.
+9. The weeks that I'm told a loan or a promise will last are the weeks that it lasts.
 
 ## Other rules
 - A year is March to November, with four weeks of five days in each month. Winter is skipped.
@@ -51,3 +50,6 @@
   and "Your chalk" go by every change, even one that was undone within the week.
 - The verdict goes by November's score, with one exception. A year that scores 75 to 94, and ends with
   at least 36 tilting left or at least 36 tilting right, "found their custom in the end".
+- A loan or a promise that winter will cut short is announced for the weeks that it has, counting this
+  one, and "until winter", even in the term's last year. It costs the full price. `help` always gives
+  the full lengths.

@@ -21,6 +21,8 @@ Each week you see both crowds and a doubtful forecast. You get 2 coins a week, a
 | `why`, `why 12` | | Explains the latest collision, or any encounter, and who got its habits from whom. |
 | `collisions`, `who ada`, `people`, `look`, `help`, `quit` | | |
 
+Winter ends a loan or a promise early, and you're told so when you give the order.
+
 A year is good if 95% of November's passings are dry. Its report shows what the same weather would
 have done with no warden. A dry month undoes your work, but it also leaves everyone easy to sway,
 so keep some coins for the first rain after it. Each spring brings ten strangers who tilt the other way.

@@ -41,6 +41,9 @@ pub fn Week.is_in_big_rains(self) -> Bool { @number >= big_rains_begin }
 pub fn Week.weeks_to_big_rains(self) -> Int { big_rains_begin - @number }
 pub fn Week.is_last_of_year(self) -> Bool { @number == weeks_in_year - 1 }
 
+// This week counts as one.
+pub fn Week.weeks_to_winter(self) -> Int { weeks_in_year - @number }
+
 pub fn Week.next(self) -> Week {
   if @is_last_of_year() { return Week { year: @year + 1, number: 0 } }
   Week { year: @year, number: @number + 1 }

@@ -67,7 +67,8 @@ fn give(edit page: Page, edit game: Game, orders: [Order]) {
       continue
     }
 
-    page.say("{order.outcome(game.alley)} That leaves {game.coins.with_noun("coin", "coins")}.")
+    outcome = order.outcome(game.alley, game.week)
+    page.say("{outcome} That leaves {game.coins.with_noun("coin", "coins")}.")
   }
 }
 

@@ -1,5 +1,6 @@
 // What the warden may do, and what it costs.
 import ./alley { Alley, Regular, loan_weeks, persuasion_weeks }
+import ./calendar { Week }
 import ./cast { Person }
 import ./umbrella { Tilt }
 
@@ -94,10 +95,17 @@ pub fn Refusal.words(self) -> Text {
   }
 }
 
-pub fn Order.outcome(self, alley: Alley) -> Text {
+pub fn Order.outcome(self, alley: Alley, week: Week) -> Text {
   match self {
-    :lend(person) => "{person.title()} borrows a narrow umbrella for {loan_weeks} weeks."
+    :lend(person) => "{person.title()} borrows a narrow umbrella for {span(loan_weeks, week)}."
     :chalk(tilt) => "You chalk {tilt.name.upper_ascii()} on the wall. It'll last the week."
-    :persuade(person) => "{person.title()}, who {alley.history.tilt_of(person).verb}, will take the early train for {persuasion_weeks} weeks."
+    :persuade(person) => "{person.title()}, who {alley.history.tilt_of(person).verb}, will take the early train for {span(persuasion_weeks, week)}."
   }
+}
+
+// How long an order that's given in this week will last, since winter ends them all.
+fn span(full_weeks: Int, week: Week) -> Text {
+  weeks = min(full_weeks, week.weeks_to_winter())
+  ending = if weeks < full_weeks { ", until winter" } else { "" }
+  "{weeks.with_noun("week", "weeks")}{ending}"
 }
