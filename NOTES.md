@@ -1,16 +1,7 @@
 # Notes
 
 ## Open questions
-- The spec says "years" but not how many. A term is three, and `--years` chooses another.
-- The spec doesn't ask for saved games, so there are none. A seed and the same commands replay a game.
-- The spec fixes only a seed's weather. The strangers' names and train are fixed too, but their habit
-  is the opposite of the alley's, so it depends on how you played.
-- Should a fair experiment fix more than the weather? Both crowds share a day's dice for copying and
-  reading the wall, so an order can change the luck of people it never reaches. On seed 1, `lend ada`
-  on the early train changes the late crowd's first week, which has no delay. Dice for each person
-  would stop that, but would change every seed's game, though not its weather.
-- Should a tie between left and right be settled by the seed? The strangers always tilt right then,
-  and with no warden about one first year in six ends in a tie.
+None.
 
 ## Rules that must always hold
 1. Two people pass dry exactly when their umbrellas fit, given their heights and tilts.
@@ -23,8 +14,11 @@
 8. Whoever the diary says took to a tilt, or went back to one, ends that week with it and began that
    week with another. Nobody whose tilt differs at the week's end is left out.
 9. The weeks that I'm told a loan or a promise will last are the weeks that it lasts.
+10. A seed and the same lines give the same encounters, habits, coins and scores as they always have.
 
 ## Other rules
+- A term is three years, and `--years` chooses another. There are no saved games.
+- A seed doesn't fix each person's luck. Both crowds share a day's dice for copying and reading the wall.
 - A year is March to November, with four weeks of five days in each month. Winter is skipped.
 - The alley is 185 cm wide. An umbrella is 100 cm, or 80 if it's narrow. Left and right are the
   walker's own, so two who tilt the same way lean apart, and save 10 cm each.
@@ -40,7 +34,8 @@
 - A habit that ends November at full confidence has an even chance of becoming that person's old way.
   Everyone else goes back to theirs over the winter, which also ends loans and promises. Coins are kept.
 - The strangers replace half of one train. From year 4, they're people who once moved away. They tilt
-  to the side that fewer people did as November ended, or to the right in a tie.
+  to the side that fewer people did as November ended, or to the right in a tie. So their habit may
+  depend on how you played, though the seed fixes their names and their train.
 - `next N` stops early as the big rains begin, and at the year's end. No orders are taken between the
   report and spring.
 - `lend` and `persuade` take several names. An unknown name refuses the whole line, while any other

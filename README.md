@@ -32,6 +32,9 @@ The same seed and the same lines give the same game, so you can try an experimen
     printf 'next 40\nnext 4\n' | tmp/main --seed 1 --years 1
     printf 'next 24\nchalk left\nnext 40\nnext 4\n' | tmp/main --seed 1 --years 1
 
+A seed fixes the weather, the forecasts and the delays, but not each person's luck. An order can
+change the luck of people it never reaches, so one trial on one seed is no proof.
+
 ## What's proved, and what's tested
 The proofs cover the game's state and its record, and stop where those are put into words. They
 don't rule out a panic.
