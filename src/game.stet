@@ -1,6 +1,7 @@
 // A warden's term, one week at a time.
 import ./alley { Alley, Spring }
 import ./calendar { Week, Year, first_week }
+import ./cast { Person }
 import ./dice { Seed }
 import ./history { EncounterId, HabitId }
 import ./warden
@@ -69,6 +70,12 @@ pub fn Game.play_week(edit self) -> WeekLog {
   // Both alleys live through that week.
   claim has_been_through(result.weather, @alley, old @alley)
   claim has_been_through(result.weather, @untended, old @untended)
+
+  // The log's habits begin where the week did.
+  claim every person: Person {
+    @alley.history.tilt_before(result.first_habit, person)
+      == (old @alley).history.present_tilt(person)
+  }
 
   claim @week == if (old @week).is_last_of_year() { old @week } else { (old @week).next() }
 

@@ -157,15 +157,33 @@ pub fn History.tilt_of(self, person: Person) -> Tilt {
 }
 
 // The tilt that someone had until habit `id` was recorded, or none if they hadn't yet come.
-fn History.tilt_before(self, id: HabitId, person: Person) -> Tilt? {
+pub fn History.tilt_before(self, id: HabitId, person: Person) -> Tilt? {
   @habits[..id].last_where(habit => habit.person == person)?.tilt
 }
 
 // The present habits of those who have another tilt than they had before habit `first`, in the
 // order that they first changed.
 pub fn History.net_changes(self, first: HabitId) -> List<Habit> {
-  latest = Map.of(@habits[first..], habit => (habit.person, habit)).values()
-  latest.filter(habit => habit.tilt != @tilt_before(first, habit.person))
+  require first <= @habits.size
+  claim every habit in result {
+    @present_tilt(habit.person) == habit.tilt and @tilt_before(first, habit.person) != habit.tilt
+  }
+
+  claim every person: Person {
+    @present_tilt(person) == @tilt_before(first, person)
+      or any habit in result { habit.person == person }
+  }
+
+  var people = List<Person>()
+  for id in first..@habits.size {
+    invariant every done in first..id { people.has(@habits[done].person) }
+
+    people.push_unique(@habits[id].person)
+  }
+
+  people
+    .filter(person => @tilt_of(person) != @tilt_before(first, person))
+    .map(person => @habits[@habit_of(person)])
 }
 
 // Has two people pass each other, each following their present habit.
