@@ -53,6 +53,9 @@ Proved:
   way, which is a habit that that person really had.
 - In a wet week, only someone who was soaked in that week can end it with another tilt. When they
   change, and whom they copy, is only tested.
+- The changes that are worked out for a week's diary are of exactly those who end the week with
+  another tilt than they began it with, and give the tilt that they end it with. Their order, and
+  putting them on the page, are only tested.
 - After four dry weeks in a row, everyone is in their old way, with no confidence.
 - While you're on duty, an order is accepted exactly when you can pay for it and it makes sense. It
   costs exactly its price, and does its one thing: a loan for two weeks, a promise for four or a hint
@@ -74,7 +77,10 @@ Only tested:
   The chances are measured to within a few points for the wall, and 8 for taking root.
 - The wording of explanations, by asking about each encounter that they cite.
 - The diary, the outlook and the report, against figures that are worked out separately. "With no
-  warden" is compared with a second game in which the warden does nothing.
+  warden" is compared with a second game in which the warden does nothing, and the verdict with the
+  score and the picture above it.
+- That a loan or a promise lasts for the weeks that you're told, in every week of a two-year term.
+- That a seed and the same lines give the game that they always gave, for one two-year game.
 - That a typed line gives the orders that it names or lets that many weeks pass, and that winter
   comes to both alleys between the years.
 - The allowance, how often it rains and the forecast is right, and that each kind of order helps.
