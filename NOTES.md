@@ -1,7 +1,8 @@
 # Notes
 
 ## Open questions
-None.
+- Is a count that's too long to read, such as `back 99999999999999999999`, "unreadable" or "too many
+  weeks"? It's taken as unreadable, as it is by `next`. Any count of up to 18 digits is read.
 
 ## Rules that must always hold
 1. Two people pass dry exactly when their umbrellas fit, given their heights and tilts.
@@ -15,6 +16,11 @@ None.
    week with another. Nobody whose tilt differs at the week's end is left out.
 9. The weeks that I'm told a loan or a promise will last are the weeks that it lasts.
 10. A seed and the same lines give the same encounters, habits, coins and scores as they always have.
+11. In any try, every command but `back`, `try`, `tries` and `compare` answers exactly as in a fresh
+    game of this seed and term, given only that try's orders and weeks. Nothing undone shows in a
+    purse, a story or a report.
+12. Nothing that I do in one try changes another.
+13. A comparison never counts a week that only one of the two tries has finished.
 
 ## Other rules
 - A term is three years, and `--years` chooses another. There are no saved games.
@@ -48,3 +54,14 @@ None.
 - A loan or a promise that winter will cut short is announced for the weeks that it has, counting this
   one, and "until winter", even in the term's last year. It costs the full price. `help` always gives
   the full lengths.
+- `back`, `try`, `tries` and `compare` are free, and work at every report. Tries are unlimited, and last
+  until you quit. A game that never goes back pays next to nothing for them, in time or memory.
+- `back N` goes to the start of a week, before its orders, or to the term's first if N is too many.
+  Winter counts for no week, so `back` never stops at a report, and `back 0` never undoes a winter.
+  It begins a try with the next unused number, unless it would undo no week and no accepted order.
+- `try N` returns to a try as it was left, with that week's orders, and on the same side of winter.
+  `try` and `compare` refuse the present try's own number.
+- `tries` counts all of a try's accepted orders, even this week's. `compare` lists only the weeks that
+  both have finished and whose accepted orders differ, even just in sequence. It gives November's
+  score for each year that both have finished.
+- A try's number is printed and typed without commas, like a year's or an encounter's.
