@@ -3,9 +3,9 @@ import cli
 import io
 import ./calendar { Year }
 import ./dice { Seed }
-import ./game { Game }
 import ./page { Page }
 import ./session
+import ./tries { Tries }
 
 // Look after Umbrella Alley, and coax its commuters into one way of tilting their umbrellas.
 data Options {
@@ -19,18 +19,18 @@ fn print(page: Page) {
   for line in page.lines { Console.print(line) }
 }
 
-fn play(edit game: Game) {
-  print(session.opening(game))
+fn play(edit tries: Tries) {
+  print(session.opening(tries.game))
   var input = io.stdin()
   while input.read_line() is some(line) {
-    print(session.answer(edit game, line.utf8_lossy()) else return)
+    print(session.answer(edit tries, line.utf8_lossy()) else return)
   }
 }
 
 fn main() -> u8 {
   options = cli.read<Options>("umbrella") catch e { return cli.report(e) }
-  var game = Game.new(options.seed else Random.below(100_000), options.years)
-  play(edit game) catch e { return io.report(1, "umbrella: {e}") }
-  print(session.closing(game))
+  var tries = Tries.new(options.seed else Random.below(100_000), options.years)
+  play(edit tries) catch e { return io.report(1, "umbrella: {e}") }
+  print(session.closing(tries.game))
   0
 }

@@ -6,6 +6,7 @@ import ./game { Game }
 import ./page { Page }
 import ./report
 import ./stories
+import ./tries { Tries }
 import ./warden { Order }
 
 pub fn opening(game: Game) -> Page {
@@ -22,9 +23,9 @@ pub fn closing(game: Game) -> Page {
 }
 
 // Returns none if the player is leaving.
-pub fn answer(edit game: Game, line: Str) -> Page? {
+pub fn answer(edit tries: Tries, line: Str) -> Page? {
   // A question or a mistake costs nothing, and takes no time.
-  claim identical(game, old game) or commands.parse(line) returns :next(_) | :orders(_)
+  claim identical(tries, old tries) or commands.parse(line) returns :next(_) | :orders(_)
 
   var page = Page.new()
   command = commands.parse(line) catch mistake {
@@ -33,9 +34,9 @@ pub fn answer(edit game: Game, line: Str) -> Page? {
   }
 
   match command {
-    :next(weeks) => advance(edit page, edit game, weeks)
-    :orders(orders) => give(edit page, edit game, orders)
-    :ask(question) => explain(edit page, game, question)
+    :next(weeks) => advance(edit page, edit tries, weeks)
+    :orders(orders) => give(edit page, edit tries, orders)
+    :ask(question) => explain(edit page, tries.game, question)
     :quit => return none
   }
 
@@ -60,34 +61,34 @@ fn explain(edit page: Page, game: Game, question: Question) {
   }
 }
 
-fn give(edit page: Page, edit game: Game, orders: [Order]) {
+fn give(edit page: Page, edit tries: Tries, orders: [Order]) {
   for order in orders {
-    game.give(order) catch refusal {
+    tries.give(order) catch refusal {
       page.say(refusal.words())
       continue
     }
 
-    outcome = order.outcome(game.alley, game.week)
-    page.say("{outcome} That leaves {game.coins.with_noun("coin", "coins")}.")
+    outcome = order.outcome(tries.game.alley, tries.game.week)
+    page.say("{outcome} That leaves {tries.game.coins.with_noun("coin", "coins")}.")
   }
 }
 
 // Stops early for the big rains and for the year's end, so that neither is missed.
-fn advance(edit page: Page, edit game: Game, weeks: Weeks) {
-  match game.stage {
+fn advance(edit page: Page, edit tries: Tries, weeks: Weeks) {
+  match tries.game.stage {
     :tending => for _ in 0..weeks {
-      log = game.play_week()
-      diary.week(edit page, game.alley, log)
-      if game.stage != :tending or game.week.weeks_to_big_rains() == 0 { break }
+      log = tries.play_week()
+      diary.week(edit page, tries.game.alley, log)
+      if tries.game.stage != :tending or tries.game.week.weeks_to_big_rains() == 0 { break }
     }
-    :year_end => diary.spring(edit page, game.pass_winter())
+    :year_end => diary.spring(edit page, tries.pass_winter())
     :retired => {
       page.say("There are no weeks left. Type \"look\" for the report, or \"quit\".")
       return
     }
   }
 
-  show_state(edit page, game)
+  show_state(edit page, tries.game)
 }
 
 fn show_state(edit page: Page, game: Game) {

@@ -1,10 +1,11 @@
 import ./cast { Person }
 import ./dice { Seed }
 import ./history { Encounter, History }
+import ./plan
 import ./umbrella { Stance, Tilt, fit }
 
-fn reply(edit game: Game, line: Str) -> Text {
-  (answer(edit game, line) else panic("the test didn't quit")).lines.join("\n")
+fn reply(edit tries: Tries, line: Str) -> Text {
+  (answer(edit tries, line) else panic("the test didn't quit")).lines.join("\n")
 }
 
 fn one_line(text: Str) -> Text { text.words().list().join(" ") }
@@ -23,7 +24,7 @@ table typed(move: Move) -> Text {
 }
 
 test "questions change nothing, and every answer fits the terminal" (seed: Seed, moves: Moves) {
-  var curious = Game.new(seed, 2), incurious = Game.new(seed, 2)
+  var curious = Tries.new(seed, 2), incurious = Tries.new(seed, 2)
   for move in moves {
     expect reply(edit curious, typed(move)).lines().all(line => line.size <= 80)
     if move is not :ask(_) { _ = reply(edit incurious, typed(move)) }
@@ -32,11 +33,17 @@ test "questions change nothing, and every answer fits the terminal" (seed: Seed,
   expect curious == incurious
 }
 
+test "replaying the moves that were made gives the same game" (seed: Seed, moves: Moves) {
+  var tries = Tries.new(seed, 2)
+  for move in moves { _ = reply(edit tries, typed(move)) }
+  expect plan.replay(seed, 2, tries.moves) == tries.game
+}
+
 test "a question about something that hasn't happened gets a plain answer" {
-  var game = Game.new(1, 1)
-  expect reply(edit game, each("why", "collisions")) == "Nobody has collided yet."
-  expect reply(edit game, "why 1") == "There's no encounter #1. Type \"collisions\" for some."
-  expect one_line(reply(edit game, "who olga")).ends_with("isn't one of the regulars just now.")
+  var tries = Tries.new(1, 1)
+  expect reply(edit tries, each("why", "collisions")) == "Nobody has collided yet."
+  expect reply(edit tries, "why 1") == "There's no encounter #1. Type \"collisions\" for some."
+  expect one_line(reply(edit tries, "who olga")).ends_with("isn't one of the regulars just now.")
 }
 
 fn between(text: Str, before: Str, after: Str) -> Str {
@@ -45,11 +52,11 @@ fn between(text: Str, before: Str, after: Str) -> Str {
 
 // Checks a step of a story by asking about the encounters that it cites, as a player could.
 // Returns who the story goes on with.
-fn check_step(edit game: Game, step: Str, doing: Str) -> Text {
+fn check_step(edit tries: Tries, step: Str, doing: Str) -> Text {
   learner = step.cut(' ').0
   if not step.contains("was soaked by") { return learner }
 
-  soaking = one_line(reply(edit game, "why {between(step, "(#", ")")}")).cut_text(" Why ").0
+  soaking = one_line(reply(edit tries, "why {between(step, "(#", ")")}")).cut_text(" Why ").0
   expect soaking.ends_with("Both were soaked.") and soaking.contains(between(step, " on ", " (#"))
   expect soaking.contains(" {learner} (")
     and soaking.contains(" {between(step, "soaked by ", " ")} (")
@@ -58,7 +65,7 @@ fn check_step(edit game: Game, step: Str, doing: Str) -> Text {
   teacher = between(step, "copied ", ",").trim_suffix(".")
   var example = "{soaking}"
   if step.contains("who passed") {
-    example = one_line(reply(edit game, "why {between(step, "dry (#", ")")}")).cut_text(" Why ").0
+    example = one_line(reply(edit tries, "why {between(step, "dry (#", ")")}")).cut_text(" Why ").0
     expect example.ends_with("They passed dry.")
       and example.contains(" {between(step, "passed ", " ")} (")
   }
@@ -68,19 +75,20 @@ fn check_step(edit game: Game, step: Str, doing: Str) -> Text {
 }
 
 test "every step of a story is borne out by asking about it" (seed: Seed, tilt: Tilt) {
-  var game = Game.new(seed, 2)
+  var tries = Tries.new(seed, 2)
   for line in ["next 2", "chalk {tilt.name}", "next 40", "next 4", "next", "next 6"] {
-    _ = reply(edit game, line)
+    _ = reply(edit tries, line)
   }
 
-  for regular in copy game.alley.regulars {
-    doing = "{game.alley.history.tilt_of(regular.person).doing}"
-    steps =
-      reply(edit game, "who {regular.person.name}").split_text("\n  - ").map(step => one_line(step))
+  for regular in copy tries.game.alley.regulars {
+    doing = "{tries.game.alley.history.tilt_of(regular.person).doing}"
+    steps = reply(edit tries, "who {regular.person.name}")
+      .split_text("\n  - ")
+      .map(step => one_line(step))
     var subject = regular.person.title()
     for step in steps[1..] {
       expect step.starts_with("{subject} ")
-      subject = check_step(edit game, step, doing)
+      subject = check_step(edit tries, step, doing)
     }
 
     expect ["before you came", "another town", "your chalk"].any(
@@ -90,10 +98,10 @@ test "every step of a story is borne out by asking about it" (seed: Seed, tilt: 
 }
 
 test "a mistake or a refused order is explained, and the other orders on its line go ahead" {
-  var game = Game.new(1, 1)
-  expect reply(edit game, "lend ada nobody") == "Name a regular. Type \"people\" to see them all."
-  expect game == Game.new(1, 1)
-  expect reply(edit game, "lend olga ada bram cleo") == """
+  var tries = Tries.new(1, 1)
+  expect reply(edit tries, "lend ada nobody") == "Name a regular. Type \"people\" to see them all."
+  expect tries == Tries.new(1, 1)
+  expect reply(edit tries, "lend olga ada bram cleo") == """
     Olga isn't one of the regulars just now.
     Ada borrows a narrow umbrella for 2 weeks. That leaves 1 coin.
     Bram borrows a narrow umbrella for 2 weeks. That leaves 0 coins.
@@ -102,110 +110,112 @@ test "a mistake or a refused order is explained, and the other orders on its lin
 }
 
 test "after the term, time stands still but questions are answered" {
-  var game = Game.new(1, 1)
-  for _ in 0..2 { _ = reply(edit game, "next 99") }
-  expect reply(edit game, "next").starts_with("There are no weeks left.")
-  expect reply(edit game, "look").contains("The warden's report for year 1")
-  expect reply(edit game, "why").contains("Both were soaked.")
+  var tries = Tries.new(1, 1)
+  for _ in 0..2 { _ = reply(edit tries, "next 99") }
+  expect reply(edit tries, "next").starts_with("There are no weeks left.")
+  expect reply(edit tries, "look").contains("The warden's report for year 1")
+  expect reply(edit tries, "why").contains("Both were soaked.")
 }
 
-fn played(lines: [Str]) -> Game {
-  var game = Game.new(1, 2)
-  for line in lines { _ = reply(edit game, line) }
-  game
+fn played(lines: [Str]) -> Tries {
+  var tries = Tries.new(1, 2)
+  for line in lines { _ = reply(edit tries, line) }
+  tries
 }
 
 test "every encounter can be asked about, from the first to the last" {
-  var game = played(["next 4"])
-  last = game.alley.history.encounters.size
+  var tries = played(["next 4"])
+  last = tries.game.alley.history.encounters.size
   for number in [1, last] {
-    expect reply(edit game, "why {number}").starts_with("#{number}, on the")
+    expect reply(edit tries, "why {number}").starts_with("#{number}, on the")
   }
 
   for number in [-1, 0, last + 1, Int.min_value(), Int.max_value()] {
-    expect reply(edit game, "why {number}").starts_with("There's no encounter #{number}.")
+    expect reply(edit tries, "why {number}").starts_with("There's no encounter #{number}.")
   }
 }
 
 test "the latest collision is told as it would be by number, with its year once that has passed" {
-  var game = played(["next 40", "next 4", "next"])
-  last =
-    game.alley.history.encounters.find_last_where(met => not met.is_dry) else panic("it rained")
-  expect reply(edit game, "why") == reply(edit game, "why {last + 1}")
-  expect reply(edit game, "why").lines()[0].contains(" of year 1,")
+  var tries = played(["next 40", "next 4", "next"])
+  last = tries.game.alley.history.encounters.find_last_where(met => not met.is_dry)
+    else panic("it rained")
+  expect reply(edit tries, "why") == reply(edit tries, "why {last + 1}")
+  expect reply(edit tries, "why").lines()[0].contains(" of year 1,")
 }
 
 test "a persuaded regular is shown on the early train, wherever you look" {
-  var game = Game.new(1, 1)
-  verb = game.alley.history.tilt_of(:vera).verb
-  expect one_line(reply(edit game, "persuade vera"))
+  var tries = Tries.new(1, 1)
+  verb = tries.game.alley.history.tilt_of(:vera).verb
+  expect one_line(reply(edit tries, "persuade vera"))
     == "Vera, who {verb}, will take the early train for 4 weeks. That leaves 0 coins."
-  expect one_line(reply(edit game, "who vera")).starts_with(
+  expect one_line(reply(edit tries, "who vera")).starts_with(
     "Vera, the magistrate, is 153 cm tall and stubborn, and takes the early train. "
       + "Vera {verb}, with confidence 7 of 9. -"
   )
-  expect between(reply(edit game, "people"), "The early train", "The late train")
+  expect between(reply(edit tries, "people"), "The early train", "The late train")
     .contains("Vera:7!")
-  expect reply(edit game, "look").contains("Up early  Vera")
+  expect reply(edit tries, "look").contains("Up early  Vera")
 }
 
 test "who and persuade tell of someone's habit in the warden's own alley" (seed: Seed) {
-  var game = Game.new(seed, 1)
+  var tries = Tries.new(seed, 1)
   for _ in 0..12 {
-    for line in ["chalk duck", "next"] { _ = reply(edit game, line) }
+    for line in ["chalk duck", "next"] { _ = reply(edit tries, line) }
   }
 
-  for regular in copy game.alley.regulars {
+  for regular in copy tries.game.alley.regulars {
     name = regular.person.title()
-    tilt = game.alley.history.tilt_of(regular.person)
-    old_way = game.alley.history.habits[regular.old_way].tilt
+    tilt = tries.game.alley.history.tilt_of(regular.person)
+    old_way = tries.game.alley.history.habits[regular.old_way].tilt
     ending = if tilt == old_way {
       "."
     } else {
       ", but would go back to {old_way.doing} in a drought."
     }
 
-    expect one_line(reply(edit game, "who {name}"))
+    expect one_line(reply(edit tries, "who {name}"))
       .contains("{name} {tilt.verb}, with confidence {regular.confidence} of 9{ending} -")
 
-    var trial = copy game
+    var trial = copy tries
     _ = reply(edit trial, "next")
     said = reply(edit trial, "persuade {name}")
     if said.contains("will take") {
-      expect said.starts_with("{name}, who {trial.alley.history.tilt_of(regular.person).verb},")
+      expect said.starts_with(
+        "{name}, who {trial.game.alley.history.tilt_of(regular.person).verb},"
+      )
     }
   }
 }
 
 test "waiting shows each week's diary and then the outlook, or the report once the year is over" {
-  var game = Game.new(1, 2)
-  weeks = reply(edit game, "next 3").lines().filter(line => line.contains(" of March, year 1"))
+  var tries = Tries.new(1, 2)
+  weeks = reply(edit tries, "next 3").lines().filter(line => line.contains(" of March, year 1"))
   expect weeks.map(line => line.first_bytes(6)) == ["Week 1", "Week 2", "Week 3", "== Wee"]
 
-  _ = reply(edit game, "next 40")
-  expect game.week.number == 32
-  expect reply(edit game, "next 40").contains("The warden's report for year 1")
+  _ = reply(edit tries, "next 40")
+  expect tries.game.week.number == 32
+  expect reply(edit tries, "next 40").contains("The warden's report for year 1")
 }
 
 test "a stray comma is a mistake, and doesn't let a week pass" {
-  var game = Game.new(1, 1)
-  expect reply(edit game, ",").starts_with("I didn't follow that.")
-  expect game == Game.new(1, 1)
+  var tries = Tries.new(1, 1)
+  expect reply(edit tries, ",").starts_with("I didn't follow that.")
+  expect tries == Tries.new(1, 1)
 }
 
 // Every command has a word or is "?", so no other line may cost a coin or a week.
 test "of the lines with no letter in them, only a blank one changes the game" {
   keys = List.filled_by(128, code => u8(code)).filter(key => not key.is_letter())
-  fresh = Game.new(1, 1)
-  var game = copy fresh, changing = List<Text>(), blank = List<Text>()
+  fresh = Tries.new(1, 1)
+  var tries = copy fresh, changing = List<Text>(), blank = List<Text>()
   for first in keys {
     for second in keys {
       for line in ["{Char(first)}{Char(second)}", "{Char(first)} {Char(second)}"] {
-        _ = reply(edit game, line)
+        _ = reply(edit tries, line)
         if line.is_blank() { blank.push(line) }
-        if game != fresh {
+        if tries != fresh {
           changing.push(line)
-          game = copy fresh
+          tries = copy fresh
         }
       }
     }
@@ -216,11 +226,11 @@ test "of the lines with no letter in them, only a blank one changes the game" {
 }
 
 test "a borrower whose habit worked is copied, and the help doesn't say otherwise" {
-  var game = played(["lend ada", "next"])
-  expect one_line(reply(edit game, "who sam")).contains("copied Ada, who passed Femi dry (#27)")
-  expect one_line(reply(edit game, "why 27"))
+  var tries = played(["lend ada", "next"])
+  expect one_line(reply(edit tries, "who sam")).contains("copied Ada, who passed Femi dry (#27)")
+  expect one_line(reply(edit tries, "why 27"))
     .contains("Ada (158 cm, tilting left, narrow umbrella)")
-  expect not one_line(reply(edit game, "help")).contains("it soaks nobody, and teaches nobody")
+  expect not one_line(reply(edit tries, "help")).contains("it soaks nobody, and teaches nobody")
 }
 
 fn needed_a_loan(met: Encounter) -> Bool {
@@ -230,16 +240,16 @@ fn needed_a_loan(met: Encounter) -> Bool {
 
 // The model in rules.tests follows what such a pass does to confidence.
 test "a loan does what the help says" (seed: Seed) {
-  var game = Game.new(seed, 1)
-  expect one_line(between(reply(edit game, "help"), "1 coin ", "persuade"))
+  var tries = Tries.new(seed, 1)
+  expect one_line(between(reply(edit tries, "help"), "1 coin ", "persuade"))
     == "A narrow umbrella for 2 weeks. It fits past anyone, but a pass that needed it teaches nobody."
 
   for week in 0..36 {
-    _ = reply(edit game, "lend {Person.all[week].name} {Person.all[39 - week].name}")
-    _ = reply(edit game, "next")
+    _ = reply(edit tries, "lend {Person.all[week].name} {Person.all[39 - week].name}")
+    _ = reply(edit tries, "next")
   }
 
-  history = game.alley.history
+  history = tries.game.alley.history
   for met in history.encounters {
     if [met.first, met.second].any(it => it.stance.umbrella == :narrow) { expect met.is_dry }
   }
@@ -268,28 +278,30 @@ fn fingerprint(history: History) -> u64 {
 
 // Players replay their games from a seed and their lines, so a change here breaks those games.
 test "a seed and the same lines give the game that they always gave" {
-  var game = Game.new(2, 2), purses = "", scores = List<Int>()
-  while game.stage != :retired {
-    number = game.week.number
+  var tries = Tries.new(2, 2), purses = "", scores = List<Int>()
+  while tries.game.stage != :retired {
+    number = tries.game.week.number
     order = match number % 4 {
       0 => "chalk left"
       1 => "lend {Person.all[number].name}"
       else => "persuade vera cyril hana alf"
     }
 
-    for line in [order, "next"] { _ = reply(edit game, line) }
-    purses.add("{game.coins}")
-    if game.stage != :tending { scores.push(report.score(game.alley, game.week.year)) }
+    for line in [order, "next"] { _ = reply(edit tries, line) }
+    purses.add("{tries.game.coins}")
+    if tries.game.stage != :tending {
+      scores.push(report.score(tries.game.alley, tries.game.week.year))
+    }
   }
 
   expect purses == "4562455323554564346656665646562245313235656243424342434665666562434224642"
   expect scores == [100, 74]
-  expect fingerprint(game.alley.history) == 9229037398283837657
+  expect fingerprint(tries.game.alley.history) == 9229037398283837657
 }
 
 test "someone who changed tilt and changed back isn't said to have taken to it" {
-  var game = Game.new(28, 1), other = Game.new(11, 1)
-  expect one_line(between(reply(edit game, ""), "mixed the crowds", "Ask why"))
+  var tries = Tries.new(28, 1), other = Tries.new(11, 1)
+  expect one_line(between(reply(edit tries, ""), "mixed the crowds", "Ask why"))
     == "Took to tilting left: Quinn, Bea, Fern, Umar, Hana, Ada, Dot, Lena and Nadia. "
       + "Took to tilting right: Milo, Lars, Emil, June, Cyril, Greta, Dev and Mei. "
       + "Took to ducking: Cleo, Tilda, Kit and Gus."
@@ -298,14 +310,14 @@ test "someone who changed tilt and changed back isn't said to have taken to it" 
       + "Took to tilting right: Greta, Hugo, Lena, Kit and Ned. Took to ducking: Umar."
 
   // Femi began the week lifting, but the story still tells of the change back.
-  expect one_line(reply(edit game, "who femi"))
+  expect one_line(reply(edit tries, "who femi"))
     .contains("Femi lifts, with confidence 2 of 9. - Femi was soaked by Ada on Fri 5 March (#66)")
 }
 
 fn idle_verdict(seed: Seed) -> Text {
-  var game = Game.new(seed, 1)
-  _ = reply(edit game, "next 40")
-  between(one_line(reply(edit game, "next 4")), "%. ", " ==")
+  var tries = Tries.new(seed, 1)
+  _ = reply(edit tries, "next 40")
+  between(one_line(reply(edit tries, "next 4")), "%. ", " ==")
 }
 
 test "an alley that came to agree during November isn't called two schools of thought" {
@@ -319,8 +331,8 @@ test "an alley that came to agree during November isn't called two schools of th
 }
 
 test "an order that winter will cut short is announced for the weeks that it has" {
-  var game = Game.new(2, 1), answers = List<Text>()
-  _ = reply(edit game, "next 40")
+  var tries = Tries.new(2, 1), answers = List<Text>()
+  _ = reply(edit tries, "next 40")
   weeks: List<List<Str>> = [
     ["persuade vera"],
     ["persuade cyril"],
@@ -328,8 +340,8 @@ test "an order that winter will cut short is announced for the weeks that it has
     ["lend bram", "persuade alf"],
   ]
   for orders in weeks {
-    for order in orders { answers.push(one_line(reply(edit game, order))) }
-    _ = reply(edit game, "")
+    for order in orders { answers.push(one_line(reply(edit tries, order))) }
+    _ = reply(edit tries, "")
   }
 
   expect answers == [
@@ -341,18 +353,18 @@ test "an order that winter will cut short is announced for the weeks that it has
     "Alf, who tilts right, will take the early train for 1 week, until winter. That leaves 2 coins.",
   ]
 
-  expect one_line(reply(edit game, "look"))
+  expect one_line(reply(edit tries, "look"))
     .contains("it would have been 64%. They found their custom in the end")
 }
 
 // Gives an order in a copy of the game, and counts the weeks whose outlook lists it under `label`.
-fn check_weeks_told(game: Game, order: Str, label: Str, full_weeks: Int) {
-  var trial = copy game, weeks = 0
+fn check_weeks_told(tries: Tries, order: Str, label: Str, full_weeks: Int) {
+  var trial = copy tries, weeks = 0
   told = between(one_line(reply(edit trial, order)), " for ", ". That leaves")
-  while trial.stage == :tending and reply(edit trial, "look").contains(label) {
+  while trial.game.stage == :tending and reply(edit trial, "look").contains(label) {
     weeks += 1
     _ = reply(edit trial, "next")
-    if trial.stage == :year_end { _ = reply(edit trial, "next") }
+    if trial.game.stage == :year_end { _ = reply(edit trial, "next") }
   }
 
   ending = if weeks < full_weeks { ", until winter" } else { "" }
@@ -362,15 +374,16 @@ fn check_weeks_told(game: Game, order: Str, label: Str, full_weeks: Int) {
 test "in any week of a term, a loan or a promise lasts for the weeks that you're told" (
   seed: Seed,
 ) {
-  var game = Game.new(seed, 2)
-  while game.stage != :retired {
-    if game.stage == :year_end { _ = reply(edit game, "next") }
-    borrower = game.alley.regulars[game.week.number].person
-    check_weeks_told(game, "lend {borrower.name}", "Lent to", full_weeks: 2)
-    if game.alley.regulars.first_where(it => it.train == :late and it.is_confident()) is some(it) {
-      check_weeks_told(game, "persuade {it.person.name}", "Up early", full_weeks: 4)
+  var tries = Tries.new(seed, 2)
+  while tries.game.stage != :retired {
+    if tries.game.stage == :year_end { _ = reply(edit tries, "next") }
+    borrower = tries.game.alley.regulars[tries.game.week.number].person
+    check_weeks_told(tries, "lend {borrower.name}", "Lent to", full_weeks: 2)
+    if tries.game.alley.regulars.first_where(it => it.train == :late and it.is_confident())
+        is some(it) {
+      check_weeks_told(tries, "persuade {it.person.name}", "Up early", full_weeks: 4)
     }
 
-    _ = reply(edit game, "next")
+    _ = reply(edit tries, "next")
   }
 }
