@@ -5,6 +5,7 @@ import ./umbrella { Tilt }
 import ./warden { Order, allowance, chalk_price, lending_price, persuasion_price, purse_size }
 
 pub type Weeks = Int where it >= 1
+pub type WeeksBack = Int where it >= 0
 
 pub type Question =
   | encounter(number: Int)
@@ -15,11 +16,12 @@ pub type Question =
   | look
   | help
 
-pub type Command = next(Weeks) | orders(List<Order>) | ask(Question) | quit
+pub type Command = next(Weeks) | orders(List<Order>) | back(WeeksBack) | ask(Question) | quit
 
 pub table Mistake | advice: Str {
   unknown         | "I didn't follow that. Type \"help\" for what a warden can do."
   weeks           | "Say how many weeks, as in \"next 4\"."
+  weeks_back      | "Say how many weeks, as in \"back 4\"."
   tilt            | "Chalk one of left, right, lift or duck, as in \"chalk left\"."
   name            | "Name a regular. Type \"people\" to see them all."
   subject         | "Ask about a number or a name, as in \"why 12\" or \"who ada\"."
@@ -37,6 +39,9 @@ pub fn parse(line: Str) -> Command {
     ["chalk", ..] => fail Mistake.tilt
     ["lend", ..] => :orders(people(words[1..]).map(person => Order.lend(person)))
     ["persuade", ..] => :orders(people(words[1..]).map(person => Order.persuade(person)))
+    ["back"] => :back(1)
+    ["back", count] => :back(weeks_back(count) else fail Mistake.weeks_back)
+    ["back", ..] => fail Mistake.weeks_back
     ["why"] => :ask(:latest_collision)
     ["why" | "who", word] => :ask(subject(word) else fail Mistake.subject)
     ["collisions"] => :ask(:collisions)
@@ -49,6 +54,8 @@ pub fn parse(line: Str) -> Command {
 }
 
 fn weeks(word: Str) -> Weeks? { Weeks.of(try word.to_int()) }
+
+fn weeks_back(word: Str) -> WeeksBack? { WeeksBack.of(try word.to_int()) }
 
 fn subject(word: Str) -> Question? {
   if Person.from_name(word) is some(person) { return :person(person) }
@@ -76,6 +83,8 @@ pub fn help() -> Text {
       who NAME          one regular, and the story of their habit
       people            everyone's habit and confidence
       look              the crowds and the forecast again
+      back [WEEKS]      go back a week, or several, in a new try (0 takes back
+                        just this week's orders)
       quit
     A dry pass adds confidence, and a soaking costs some. Someone with none left
     copies whoever soaked them, if that person is confident, or else someone who
@@ -93,4 +102,6 @@ expect parse(each("chalk", "chalk up", "chalk left right")) fails :tilt
 expect parse(each("why 12", "why #12")) == :ask(:encounter(12))
 expect parse(each("who Ada", "why ada")) == :ask(:person(:ada))
 expect parse("why not") fails :subject
+expect parse("back") == :back(1) and parse("BACK 0") == :back(0)
+expect parse(each("back -1", "back two", "back 1 2", "back 99999999999999999999")) fails :weeks_back
 expect parse("dance") fails :unknown

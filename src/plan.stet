@@ -23,3 +23,28 @@ fn after(take game: Game, move: Move) -> Game {
 
   game
 }
+
+// The moves that are left on going back to the start of an earlier week, before its orders.
+pub fn rewound(moves: [Move], weeks: Int) -> [Move] {
+  require weeks >= 0
+
+  var end = moves.size, undone = 0
+  while end > 0 {
+    match moves[end - 1] {
+      :week | :winter if undone == weeks => break
+      :week => undone += 1
+      :order(_) | :winter => {}
+    }
+
+    end -= 1
+  }
+
+  moves[..end]
+}
+
+test "going back undoes a week's orders, and a winter only on the way to an earlier week" {
+  moves: List<Move> = [:order(:lend(:ada)), :week, :week, :winter, :order(:chalk(:left)), :week]
+  expect [0, 1, 2, 3, 4].map(weeks => rewound(moves, weeks).size) == [6, 4, 2, 0, 0]
+  expect [3, 4, 5].map(end => rewound(moves[..end], 0).size) == [3, 4, 4]
+  expect rewound(moves[..each(3, 4, 5)], 1) == moves[..2]
+}

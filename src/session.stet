@@ -1,6 +1,6 @@
 // Answers each line that the player types.
 import ./commands
-import ./commands { Question, Weeks }
+import ./commands { Question, Weeks, WeeksBack }
 import ./diary
 import ./game { Game }
 import ./page { Page }
@@ -25,7 +25,7 @@ pub fn closing(game: Game) -> Page {
 // Returns none if the player is leaving.
 pub fn answer(edit tries: Tries, line: Str) -> Page? {
   // A question or a mistake costs nothing, and takes no time.
-  claim identical(tries, old tries) or commands.parse(line) returns :next(_) | :orders(_)
+  claim identical(tries, old tries) or commands.parse(line) returns :next(_) | :orders(_) | :back(_)
 
   var page = Page.new()
   command = commands.parse(line) catch mistake {
@@ -36,6 +36,7 @@ pub fn answer(edit tries: Tries, line: Str) -> Page? {
   match command {
     :next(weeks) => advance(edit page, edit tries, weeks)
     :orders(orders) => give(edit page, edit tries, orders)
+    :back(weeks) => go_back(edit page, edit tries, weeks)
     :ask(question) => explain(edit page, tries.game, question)
     :quit => return none
   }
@@ -88,6 +89,20 @@ fn advance(edit page: Page, edit tries: Tries, weeks: Weeks) {
     }
   }
 
+  show_state(edit page, tries.game)
+}
+
+fn go_back(edit page: Page, edit tries: Tries, weeks: WeeksBack) {
+  previous = tries.present
+  if not tries.go_back(weeks) {
+    page.say("There's nothing to take back.")
+    return
+  }
+
+  page.say(
+    "You go back to {tries.game.week.title()}. "
+      + "This is try {tries.present}, and try {previous} is kept."
+  )
   show_state(edit page, tries.game)
 }
 

@@ -1,4 +1,5 @@
-// The ways that this term has been played.
+// The ways that this term has been played. A game's record grows with every year, so only the
+// present try has a game. The others keep their moves, and are replayed when they're needed.
 import ./alley { Spring }
 import ./calendar { Year }
 import ./dice { Seed }
@@ -6,9 +7,14 @@ import ./game { Game, WeekLog }
 import ./plan { Move }
 import ./warden { Order }
 
+pub data Try { moves: List<Move> }
+
+// Tries are numbered from 1.
 pub type Tries {
-  pub readonly game: Game,              // the present try's
-  pub readonly moves: List<Move> = [],  // that led to that game
+  pub readonly present: Int = 1,
+  pub readonly game: Game,                   // the present try's
+  pub readonly moves: List<Move> = [],       // that led to that game
+  pub readonly kept: Map<Int, Try> = Map(),  // all but the present one
 }
 
 pub fn Tries.new(seed: Seed, years: Year) -> Tries { Tries { game: Game.new(seed, years) } }
@@ -26,4 +32,23 @@ pub fn Tries.play_week(edit self) -> WeekLog {
 pub fn Tries.pass_winter(edit self) -> Spring {
   @moves.push(:winter)
   @game.pass_winter()
+}
+
+pub fn Tries.count(self) -> Int { @kept.size + 1 }
+
+// Begins a new try, or returns false if there's nothing to take back.
+pub fn Tries.go_back(edit self, weeks: Int) -> Bool {
+  require weeks >= 0
+
+  moves = plan.rewound(@moves, weeks)
+  if moves.size == @moves.size { return false }
+  @switch_to(@count() + 1, moves)
+  true
+}
+
+fn Tries.switch_to(edit self, number: Int, take moves: List<Move>) {
+  @kept[@present] = Try { moves: @moves }
+  @present = number
+  @game = plan.replay(@game.seed, @game.last_year, moves)
+  @moves = moves
 }
