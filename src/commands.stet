@@ -14,9 +14,16 @@ pub type Question =
   | person(Person)
   | people
   | look
+  | tries
   | help
 
-pub type Command = next(Weeks) | orders(List<Order>) | back(WeeksBack) | ask(Question) | quit
+pub type Command =
+  | next(Weeks)
+  | orders(List<Order>)
+  | back(WeeksBack)
+  | take_up(number: Int)
+  | ask(Question)
+  | quit
 
 pub table Mistake | advice: Str {
   unknown         | "I didn't follow that. Type \"help\" for what a warden can do."
@@ -25,6 +32,7 @@ pub table Mistake | advice: Str {
   tilt            | "Chalk one of left, right, lift or duck, as in \"chalk left\"."
   name            | "Name a regular. Type \"people\" to see them all."
   subject         | "Ask about a number or a name, as in \"why 12\" or \"who ada\"."
+  other_try       | "Name another try. Type \"tries\" to see them."
 }
 
 pub fn parse(line: Str) -> Command {
@@ -42,6 +50,9 @@ pub fn parse(line: Str) -> Command {
     ["back"] => :back(1)
     ["back", count] => :back(weeks_back(count) else fail Mistake.weeks_back)
     ["back", ..] => fail Mistake.weeks_back
+    ["try", number] => :take_up(number.to_int() else fail Mistake.other_try)
+    ["try", ..] => fail Mistake.other_try
+    ["tries"] => :ask(:tries)
     ["why"] => :ask(:latest_collision)
     ["why" | "who", word] => :ask(subject(word) else fail Mistake.subject)
     ["collisions"] => :ask(:collisions)
@@ -85,6 +96,8 @@ pub fn help() -> Text {
       look              the crowds and the forecast again
       back [WEEKS]      go back a week, or several, in a new try (0 takes back
                         just this week's orders)
+      try NUMBER        take up another try, just as you left it
+      tries             every try, and where it stands
       quit
     A dry pass adds confidence, and a soaking costs some. Someone with none left
     copies whoever soaked them, if that person is confident, or else someone who
@@ -104,4 +117,6 @@ expect parse(each("who Ada", "why ada")) == :ask(:person(:ada))
 expect parse("why not") fails :subject
 expect parse("back") == :back(1) and parse("BACK 0") == :back(0)
 expect parse(each("back -1", "back two", "back 1 2", "back 99999999999999999999")) fails :weeks_back
+expect parse("try 2") == :take_up(2) and parse("tries") == :ask(:tries)
+expect parse(each("try", "try two", "try 1 2")) fails :other_try
 expect parse("dance") fails :unknown

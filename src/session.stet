@@ -1,6 +1,7 @@
 // Answers each line that the player types.
 import ./commands
-import ./commands { Question, Weeks, WeeksBack }
+import ./commands { Mistake, Question, Weeks, WeeksBack }
+import ./comparison
 import ./diary
 import ./game { Game }
 import ./page { Page }
@@ -25,7 +26,8 @@ pub fn closing(game: Game) -> Page {
 // Returns none if the player is leaving.
 pub fn answer(edit tries: Tries, line: Str) -> Page? {
   // A question or a mistake costs nothing, and takes no time.
-  claim identical(tries, old tries) or commands.parse(line) returns :next(_) | :orders(_) | :back(_)
+  claim identical(tries, old tries)
+    or commands.parse(line) returns :next(_) | :orders(_) | :back(_) | :take_up(_)
 
   var page = Page.new()
   command = commands.parse(line) catch mistake {
@@ -37,14 +39,16 @@ pub fn answer(edit tries: Tries, line: Str) -> Page? {
     :next(weeks) => advance(edit page, edit tries, weeks)
     :orders(orders) => give(edit page, edit tries, orders)
     :back(weeks) => go_back(edit page, edit tries, weeks)
-    :ask(question) => explain(edit page, tries.game, question)
+    :take_up(number) => take_up(edit page, edit tries, number)
+    :ask(question) => explain(edit page, tries, question)
     :quit => return none
   }
 
   page
 }
 
-fn explain(edit page: Page, game: Game, question: Question) {
+fn explain(edit page: Page, tries: Tries, question: Question) {
+  game = tries.game
   history = game.alley.history
   match question {
     :encounter(number) if 1 <= number <= history.encounters.size =>
@@ -58,6 +62,7 @@ fn explain(edit page: Page, game: Game, question: Question) {
     :person(person) => stories.person(edit page, game.alley, person, game.week.year)
     :people => diary.people(edit page, game.alley)
     :look => show_state(edit page, game)
+    :tries => comparison.list(edit page, tries)
     :help => for row in commands.help().lines() { page.line(row) }
   }
 }
@@ -103,6 +108,16 @@ fn go_back(edit page: Page, edit tries: Tries, weeks: WeeksBack) {
     "You go back to {tries.game.week.title()}. "
       + "This is try {tries.present}, and try {previous} is kept."
   )
+  show_state(edit page, tries.game)
+}
+
+fn take_up(edit page: Page, edit tries: Tries, number: Int) {
+  if not tries.take_up(number) {
+    page.say(Mistake.other_try.advice)
+    return
+  }
+
+  page.say("You take up try {number} again.")
   show_state(edit page, tries.game)
 }
 

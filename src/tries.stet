@@ -1,13 +1,14 @@
 // The ways that this term has been played. A game's record grows with every year, so only the
 // present try has a game. The others keep their moves, and are replayed when they're needed.
 import ./alley { Spring }
-import ./calendar { Year }
+import ./calendar { Week, Year }
 import ./dice { Seed }
-import ./game { Game, WeekLog }
+import ./game { Game, Stage, WeekLog }
 import ./plan { Move }
 import ./warden { Order }
 
-pub data Try { moves: List<Move> }
+// A try's moves, and enough of where they led to list it without replaying them.
+pub data Try { moves: List<Move>, week: Week, stage: Stage, collisions: Int }
 
 // Tries are numbered from 1.
 pub type Tries {
@@ -36,6 +37,11 @@ pub fn Tries.pass_winter(edit self) -> Spring {
 
 pub fn Tries.count(self) -> Int { @kept.size + 1 }
 
+pub fn Tries.present_try(self) -> Try {
+  collisions = @game.alley.history.encounters.count(encounter => not encounter.is_dry)
+  Try { moves: @moves, week: @game.week, stage: @game.stage, collisions }
+}
+
 // Begins a new try, or returns false if there's nothing to take back.
 pub fn Tries.go_back(edit self, weeks: Int) -> Bool {
   require weeks >= 0
@@ -46,8 +52,15 @@ pub fn Tries.go_back(edit self, weeks: Int) -> Bool {
   true
 }
 
+// Returns false unless that's the number of another try.
+pub fn Tries.take_up(edit self, number: Int) -> Bool {
+  other = @kept.swap_remove(number) else return false
+  @switch_to(number, other.moves)
+  true
+}
+
 fn Tries.switch_to(edit self, number: Int, take moves: List<Move>) {
-  @kept[@present] = Try { moves: @moves }
+  @kept[@present] = @present_try()
   @present = number
   @game = plan.replay(@game.seed, @game.last_year, moves)
   @moves = moves

@@ -1,5 +1,6 @@
 import ./dice { Seed }
 import ./session
+import ./umbrella { Tilt }
 
 fn reply(edit tries: Tries, line: Str) -> Text {
   (session.answer(edit tries, line) else panic("the test didn't quit")).lines.join("\n")
@@ -73,4 +74,184 @@ test "an encounter that was undone can't be asked about until it happens again" 
   expect reply(edit tries, "why 147").starts_with("There's no encounter #147.")
   _ = reply(edit tries, "")
   expect reply(edit tries, "why 147") == story
+}
+
+test "only another try that exists can be named" {
+  var tries = played(11, 1, ["", "back"])
+  number = each("", "0", "-1", "2", "3", "one", "1 1")
+  expect reply(edit tries, "try {number}") == "Name another try. Type \"tries\" to see them."
+  expect tries == played(11, 1, ["", "back"])
+}
+
+test "a try is taken up with the orders of the week that it was left in" {
+  var tries = played(11, 1, ["chalk left", "lend ada bram", "BACK 0"])
+  expect reply(edit tries, "tries") == """
+      Try 1: week 1 of March, year 1; 2 orders, 0 collisions
+    * Try 2: week 1 of March, year 1; 0 orders, 0 collisions
+    """
+  check_arrival(edit tries, "try 1", "You take up try 1 again.")
+  expect reply(edit tries, "look").contains("Lent to   Ada and Bram")
+  expect reply(edit tries, "lend cleo") == "That costs 1 coin, which is more than you have."
+}
+
+test "playing on extends a try, and a new one has the next unused number" {
+  var tries = played(11, 1, ["next 3", "back", "back 99", "try 2", "", "try 1", "back 2"])
+  expect reply(edit tries, "tries") == """
+      Try 1: week 4 of March, year 1; 0 orders, 40 collisions
+      Try 2: week 4 of March, year 1; 0 orders, 40 collisions
+      Try 3: week 1 of March, year 1; 0 orders, 0 collisions
+    * Try 4: week 2 of March, year 1; 0 orders, 28 collisions
+    """
+}
+
+test "a try stays on its own side of winter" {
+  var tries =
+    played(8, 2, ["next 40", "next 4", "", "lend ada", "back 0", "back", "", "try 2", "try 3"])
+  expect reply(edit tries, "tries") == """
+      Try 1: week 1 of March, year 2; 1 order, 336 collisions
+      Try 2: week 1 of March, year 2; 0 orders, 336 collisions
+    * Try 3: the report for year 1; 0 orders, 336 collisions
+    """
+  expect reply(edit tries, "lend ada") == "There's nothing to tend until the alley fills again."
+  expect reply(edit tries, "").contains("Winter, and then spring")
+}
+
+// The model gives each try a two-year game of its own, which never goes back.
+data ModelTry {
+  fresh: Tries,
+  orders: List<List<Text>> = [[]],  // those accepted in each finished week, and then in this one
+}
+
+fn ModelTry.weeks(self) -> Int { @orders.size - 1 }
+
+// Learns what happened from the answer alone.
+fn ModelTry.enter(edit self, line: Str) -> Text {
+  said = reply(edit @fresh, line)
+  if said.words().has("leaves") { @orders[@weeks()].push(line) }
+  for row in said.lines() {
+    if row.starts_with("Week ") { @orders.push([]) }
+  }
+
+  said
+}
+
+fn ModelTry.pass_any_winter(edit self) {
+  if @fresh.game.stage == :year_end { _ = @enter("") }
+}
+
+fn retyped(seed: Seed, weeks: [List<Text>]) -> ModelTry {
+  var model = ModelTry { fresh: Tries.new(seed, 2) }
+  for orders in weeks {
+    for order in orders { _ = model.enter(order) }
+    _ = model.enter("")
+    model.pass_any_winter()
+  }
+
+  model
+}
+
+fn ModelTry.collisions(self) -> Text {
+  @fresh.game.alley.history.encounters.count(met => not met.is_dry).with_noun("collision")
+}
+
+fn listing(models: [ModelTry], present: Int) -> List<Text> {
+  List.filled_by(models.size, at => {
+    game = models[at].fresh.game
+    star = if at == present { "*" } else { " " }
+    place = if game.stage == :tending {
+      game.week.title()
+    } else {
+      "the report for year {game.week.year}"
+    }
+
+    orders = models[at].orders.sum(week => week.size).with_noun("order")
+    "{star} Try {at + 1}: {place}; {orders}, {models[at].collisions()}"
+  })
+}
+
+// These often add up to a year's end, or to a week on either side of it.
+table Span | weeks: Int {
+  no_time  | 0
+  week     | 1
+  month    | 4
+  year     | 36
+}
+
+type Step =
+  | wait(Span)
+  | finish_year
+  | lend(Name)
+  | persuade(Name)
+  | chalk(Tilt)
+  | back(Span)
+  | take_up(u8)
+
+type Steps = List<Step> where it.size <= 20
+
+table Name | title: Str {
+  ada      | "Ada"
+  vera     | "Vera"
+  olga     | "Olga"
+}
+
+// Takes the steps in the real tries and in the model, and compares them after each.
+fn check_steps(seed: Seed, steps: [Step]) {
+  var tries = Tries.new(seed, 2), models: List<ModelTry> = [retyped(seed, [])], present = 0
+  for step in steps {
+    var lines = List<Text>()
+    match step {
+      :wait(span) => lines = ["next {span.weeks}"]
+      :finish_year => lines = ["next 40", "next 40"]
+      :lend(name) => lines = ["lend {name.title}"]
+      :persuade(name) => lines = ["persuade {name.title}"]
+      :chalk(tilt) => lines = ["chalk {tilt.name}"]
+      :back(span) => {
+        _ = reply(edit tries, "back {span.weeks}")
+        earlier =
+          retyped(seed, models[present].orders[..max(models[present].weeks() - span.weeks, 0)])
+        if earlier.orders != models[present].orders {
+          present = models.size
+          models.push(earlier)
+        }
+      }
+      :take_up(choice) => {
+        present = Int(choice) % models.size
+        _ = reply(edit tries, "try {present + 1}")
+      }
+    }
+
+    for line in lines + ["look", "why", "who vera"] {
+      expect reply(edit tries, line) == models[present].enter(line)
+    }
+
+    expect tries.game == models[present].fresh.game
+    expect reply(edit tries, "tries") == listing(models, present).join("\n")
+  }
+}
+
+test "each try answers as a fresh game with its orders and weeks would" (seed: Seed, steps: Steps) {
+  set_time_limit(120s)
+  check_steps(seed, steps)
+}
+
+test "so does each try of a hunt across winter and the term's end" {
+  check_steps(each(1, 8), [
+    :persuade(:vera),
+    :finish_year,
+    :wait(:week),
+    :lend(:olga),
+    :chalk(:left),
+    :finish_year,
+    :back(each(Span.all)),
+    :chalk(:left),
+    :lend(:olga),
+    :finish_year,
+    :back(:year),
+    :back(:week),
+    :lend(:ada),
+    :wait(:month),
+    :take_up(0),
+    :take_up(1),
+    :wait(:week),
+  ])
 }
