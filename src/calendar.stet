@@ -33,6 +33,11 @@ pub Week is Ordered
 
 pub const first_week = Week { year: 1, number: 0 }
 
+// The week that begins when this many of the term's are finished.
+pub fn week_after(weeks: Size) -> Week {
+  Week { year: weeks / weeks_in_year + 1, number: weeks % weeks_in_year }
+}
+
 // The big rains last for all of November.
 const big_rains_begin = weeks_in_year - weeks_in_month
 

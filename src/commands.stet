@@ -15,6 +15,7 @@ pub type Question =
   | people
   | look
   | tries
+  | comparison(number: Int)
   | help
 
 pub type Command =
@@ -51,7 +52,8 @@ pub fn parse(line: Str) -> Command {
     ["back", count] => :back(weeks_back(count) else fail Mistake.weeks_back)
     ["back", ..] => fail Mistake.weeks_back
     ["try", number] => :take_up(number.to_int() else fail Mistake.other_try)
-    ["try", ..] => fail Mistake.other_try
+    ["compare", number] => :ask(:comparison(number.to_int() else fail Mistake.other_try))
+    ["try" | "compare", ..] => fail Mistake.other_try
     ["tries"] => :ask(:tries)
     ["why"] => :ask(:latest_collision)
     ["why" | "who", word] => :ask(subject(word) else fail Mistake.subject)
@@ -98,6 +100,7 @@ pub fn help() -> Text {
                         just this week's orders)
       try NUMBER        take up another try, just as you left it
       tries             every try, and where it stands
+      compare NUMBER    this try beside another, over the weeks both have played
       quit
     A dry pass adds confidence, and a soaking costs some. Someone with none left
     copies whoever soaked them, if that person is confident, or else someone who
@@ -119,4 +122,5 @@ expect parse("back") == :back(1) and parse("BACK 0") == :back(0)
 expect parse(each("back -1", "back two", "back 1 2", "back 99999999999999999999")) fails :weeks_back
 expect parse("try 2") == :take_up(2) and parse("tries") == :ask(:tries)
 expect parse(each("try", "try two", "try 1 2")) fails :other_try
+expect parse("compare 2") == :ask(:comparison(2))
 expect parse("dance") fails :unknown

@@ -1,6 +1,12 @@
 // Sets the tries beside one another.
+import ./alley { Alley }
+import ./calendar { week_after, weeks_in_year }
+import ./cast { capitalized }
 import ./page { Page }
+import ./plan
+import ./report
 import ./tries { Tries, Try }
+import ./warden { Order }
 
 pub fn list(edit page: Page, tries: Tries) {
   for number in 1..=tries.count() {
@@ -21,4 +27,73 @@ fn summary(number: Int, attempt: Try) -> Text {
 
   orders = attempt.moves.count(move => move is :order(_)).with_noun("order", "orders")
   "Try {number}: {place}; {orders}, {attempt.collisions.with_noun("collision", "collisions")}"
+}
+
+// How an alley fared. The scores are November's, for each year.
+data Outcome { collisions: Int, scores: List<Int> }
+
+// A week in which two tries' orders differ.
+data Difference { weeks_before: Size, ours: List<Order>, theirs: List<Order> }
+
+// Covers the weeks that both tries have finished. Ours is the present try.
+data Comparison {
+  weeks: Size,
+  ours: Outcome,
+  theirs: Outcome,
+  untended: Outcome,
+  differences: List<Difference>,
+}
+
+fn compare(tries: Tries, other: Try) -> Comparison {
+  ours = plan.finished_weeks(tries.moves)
+  theirs = plan.finished_weeks(other.moves)
+  weeks = min(ours.size, theirs.size)
+  var differences = List<Difference>()
+  for at in 0..weeks {
+    if ours[at] != theirs[at] {
+      differences.push(Difference { weeks_before: at, ours: ours[at], theirs: theirs[at] })
+    }
+  }
+
+  their_game = plan.replay(tries.game.seed, tries.game.last_year, other.moves)
+  Comparison {
+    weeks,
+    ours: outcome(tries.game.alley, weeks),
+    theirs: outcome(their_game.alley, weeks),
+    untended: outcome(tries.game.untended, weeks),
+    differences,
+  }
+}
+
+// Covers just the term's first `weeks`.
+fn outcome(alley: Alley, weeks: Size) -> Outcome {
+  end = week_after(weeks)
+  Outcome {
+    collisions: alley.history.encounters.count(met => not met.is_dry and met.scene.date.week < end),
+    scores: List.filled_by(weeks / weeks_in_year, past => report.score(alley, past + 1)),
+  }
+}
+
+// Sets the present try beside the other, which has this number.
+pub fn show(edit page: Page, tries: Tries, number: Int, other: Try) {
+  Comparison { weeks, ours, theirs, untended, differences } = compare(tries, other)
+  page.say(
+    "Tries {tries.present} and {number} have both played {weeks.with_noun("week", "weeks")}."
+  )
+  page.say("Try {tries.present}: {ours.words()}")
+  for week in differences { show_orders(edit page, week.weeks_before, week.ours) }
+  page.say("Try {number}: {theirs.words()}")
+  for week in differences { show_orders(edit page, week.weeks_before, week.theirs) }
+  page.say("With no warden: {untended.words()}")
+}
+
+fn Outcome.words(self) -> Text {
+  collisions = @collisions.with_noun("collision", "collisions")
+  if @scores.is_empty() { return collisions }
+  "{collisions}; scores {@scores.map(score => "{score}%").join(", ")}"
+}
+
+fn show_orders(edit page: Page, weeks_before: Size, orders: [Order]) {
+  given = if orders.is_empty() { "nothing" } else { orders.map(order => order.words()).join(", ") }
+  page.say("{capitalized(week_after(weeks_before).title())}: {given}", label: "  ")
 }

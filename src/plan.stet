@@ -42,6 +42,20 @@ pub fn rewound(moves: [Move], weeks: Int) -> [Move] {
   moves[..end]
 }
 
+// The orders of each week that has been played to its end.
+pub fn finished_weeks(moves: [Move]) -> List<List<Order>> {
+  var weeks = List<List<Order>>(), orders = List<Order>()
+  for move in moves {
+    match move {
+      :order(order) => orders.push(order)
+      :week => weeks.push(replace(edit orders, []))
+      :winter => {}
+    }
+  }
+
+  weeks
+}
+
 test "going back undoes a week's orders, and a winter only on the way to an earlier week" {
   moves: List<Move> = [:order(:lend(:ada)), :week, :week, :winter, :order(:chalk(:left)), :week]
   expect [0, 1, 2, 3, 4].map(weeks => rewound(moves, weeks).size) == [6, 4, 2, 0, 0]

@@ -63,6 +63,10 @@ fn explain(edit page: Page, tries: Tries, question: Question) {
     :people => diary.people(edit page, game.alley)
     :look => show_state(edit page, game)
     :tries => comparison.list(edit page, tries)
+    :comparison(number) => match tries.kept.get(number) {
+      some(other) => comparison.show(edit page, tries, number, other)
+      none => page.say(Mistake.other_try.advice)
+    }
     :help => for row in commands.help().lines() { page.line(row) }
   }
 }

@@ -79,7 +79,8 @@ test "an encounter that was undone can't be asked about until it happens again" 
 test "only another try that exists can be named" {
   var tries = played(11, 1, ["", "back"])
   number = each("", "0", "-1", "2", "3", "one", "1 1")
-  expect reply(edit tries, "try {number}") == "Name another try. Type \"tries\" to see them."
+  expect reply(edit tries, "{each("try", "compare")} {number}")
+    == "Name another try. Type \"tries\" to see them."
   expect tries == played(11, 1, ["", "back"])
 }
 
@@ -120,6 +121,8 @@ test "a try stays on its own side of winter" {
 data ModelTry {
   fresh: Tries,
   orders: List<List<Text>> = [[]],  // those accepted in each finished week, and then in this one
+  collisions: List<Int> = [],       // in each finished week, by its diary
+  scores: List<Text> = [],          // by each report
 }
 
 fn ModelTry.weeks(self) -> Int { @orders.size - 1 }
@@ -129,7 +132,16 @@ fn ModelTry.enter(edit self, line: Str) -> Text {
   said = reply(edit @fresh, line)
   if said.words().has("leaves") { @orders[@weeks()].push(line) }
   for row in said.lines() {
-    if row.starts_with("Week ") { @orders.push([]) }
+    match row.words().list() {
+      ["Week", ..] => {
+        @orders.push([])
+        @collisions.push(0)
+      }
+      [_, _, count, "collision" | "collisions", "in", ..] =>
+        @collisions[@weeks() - 1] += count.to_int() else panic("a wet day has a count")
+      ["In", "the", "big", "rains,", score, ..] if line != "look" => @scores.push(score)
+      else => {}
+    }
   }
 
   said
@@ -150,8 +162,30 @@ fn retyped(seed: Seed, weeks: [List<Text>]) -> ModelTry {
   model
 }
 
-fn ModelTry.collisions(self) -> Text {
-  @fresh.game.alley.history.encounters.count(met => not met.is_dry).with_noun("collision")
+fn ModelTry.figures(self, weeks: Int) -> Text {
+  scores = if weeks < 36 { "" } else { "; scores " + @scores[..weeks / 36].join(", ") }
+  @collisions[..weeks].sum().with_noun("collision") + scores
+}
+
+fn one_line(text: Str) -> Text { text.words().list().join(" ") }
+
+fn comparison(models: [ModelTry], first: Int, second: Int, idle: ModelTry) -> Text {
+  weeks = min(models[first].weeks(), models[second].weeks())
+  var text = "Tries {first + 1} and {second + 1} have both played {weeks.with_noun("week")}."
+  for side in [first, second] {
+    text.add(" Try {side + 1}: {models[side].figures(weeks)}")
+    var week = Week { year: 1, number: 0 }
+    for at, orders in models[side].orders[..weeks] {
+      if models[first].orders[at] != models[second].orders[at] {
+        text.add(" W{week.title()[1..]}: ")
+        text.add(if orders.is_empty() { "nothing" } else { orders.join(", ") })
+      }
+
+      week = week.next()
+    }
+  }
+
+  "{text} With no warden: {idle.figures(weeks)}"
 }
 
 fn listing(models: [ModelTry], present: Int) -> List<Text> {
@@ -165,7 +199,7 @@ fn listing(models: [ModelTry], present: Int) -> List<Text> {
     }
 
     orders = models[at].orders.sum(week => week.size).with_noun("order")
-    "{star} Try {at + 1}: {place}; {orders}, {models[at].collisions()}"
+    "{star} Try {at + 1}: {place}; {orders}, {models[at].collisions.sum().with_noun("collision")}"
   })
 }
 
@@ -194,9 +228,11 @@ table Name | title: Str {
   olga     | "Olga"
 }
 
-// Takes the steps in the real tries and in the model, and compares them after each.
+// Takes the steps in the real tries and in the model, and checks them after each. Then it checks
+// the comparison with every other try.
 fn check_steps(seed: Seed, steps: [Step]) {
   var tries = Tries.new(seed, 2), models: List<ModelTry> = [retyped(seed, [])], present = 0
+  idle = retyped(seed, List.filled(72, List<Text>()))
   for step in steps {
     var lines = List<Text>()
     match step {
@@ -227,6 +263,12 @@ fn check_steps(seed: Seed, steps: [Step]) {
     expect tries.game == models[present].fresh.game
     expect reply(edit tries, "tries") == listing(models, present).join("\n")
   }
+
+  for other in 0..models.size {
+    if other == present { continue }
+    expect one_line(reply(edit tries, "compare {other + 1}"))
+      == comparison(models, present, other, idle)
+  }
 }
 
 test "each try answers as a fresh game with its orders and weeks would" (seed: Seed, steps: Steps) {
@@ -254,4 +296,96 @@ test "so does each try of a hunt across winter and the term's end" {
     :take_up(1),
     :wait(:week),
   ])
+}
+
+test "a year's score is compared once both tries have finished it" {
+  term: List<Str> = ["next 40", "next 4", "", "next 40", "next 3"]
+  var tries = played(1, 2, term + ["", "back 48", "chalk left"] + term)
+  expect reply(edit tries, "compare 1") == """
+    Tries 2 and 1 have both played 71 weeks.
+    Try 2: 235 collisions; scores 100%
+      Week 1 of September, year 1: chalk left
+    Try 1: 544 collisions; scores 70%
+      Week 1 of September, year 1: nothing
+    With no warden: 544 collisions; scores 70%
+    """
+
+  for line in ["", "try 1", ""] { _ = reply(edit tries, line) }
+  expect reply(edit tries, "compare 2") == """
+    Tries 1 and 2 have both played 72 weeks.
+    Try 1: 554 collisions; scores 70%, 64%
+      Week 1 of September, year 1: nothing
+    Try 2: 235 collisions; scores 100%, 100%
+      Week 1 of September, year 1: chalk left
+    With no warden: 554 collisions; scores 70%, 64%
+    """
+}
+
+test "orders in a week that isn't finished aren't compared" {
+  var tries = played(11, 1, ["lend ada bram", "back 0"])
+  expect reply(edit tries, "compare 1") == """
+    Tries 2 and 1 have both played 0 weeks.
+    Try 2: 0 collisions
+    Try 1: 0 collisions
+    With no warden: 0 collisions
+    """
+}
+
+test "a comparison stops where the shorter try does, whichever is the present one" {
+  var tries = played(11, 1, ["", "chalk left", "next 2", "back 2"])
+  expect reply(edit tries, "compare 1") == """
+    Tries 2 and 1 have both played 1 week.
+    Try 2: 28 collisions
+    Try 1: 28 collisions
+    With no warden: 28 collisions
+    """
+
+  _ = reply(edit tries, "try 1")
+  expect reply(edit tries, "compare 2") == """
+    Tries 1 and 2 have both played 1 week.
+    Try 1: 28 collisions
+    Try 2: 28 collisions
+    With no warden: 28 collisions
+    """
+}
+
+test "inherited orders are counted, but aren't a difference" {
+  var tries =
+    played(11, 1, ["next 3", "lend ada", "persuade vera", "", "chalk left", "next 2", "back 2", ""])
+  expect reply(edit tries, "tries") == """
+      Try 1: week 3 of April, year 1; 3 orders, 45 collisions
+    * Try 2: week 2 of April, year 1; 2 orders, 45 collisions
+    """
+  expect reply(edit tries, "compare 1") == """
+    Tries 2 and 1 have both played 5 weeks.
+    Try 2: 45 collisions
+      Week 1 of April, year 1: nothing
+    Try 1: 45 collisions
+      Week 1 of April, year 1: chalk left
+    With no warden: 40 collisions
+    """
+}
+
+test "another sequence is a difference, a refused order isn't shown, and long lines wrap" {
+  var tries =
+    played(11, 1, ["next 2", "lend ada bram cleo dev edith femi greta", "next 2", "chalk left", ""])
+  for line in ["back 3", "lend bram ada cleo dev edith femi", "next 2", "lend hugo"] {
+    _ = reply(edit tries, line)
+  }
+
+  expect reply(edit tries, "compare 1") == """
+    Tries 2 and 1 have both played 4 weeks.
+    Try 2: 40 collisions
+      Week 3 of March, year 1: lend Bram, lend Ada, lend Cleo, lend Dev, lend
+      Edith, lend Femi
+    Try 1: 40 collisions
+      Week 3 of March, year 1: lend Ada, lend Bram, lend Cleo, lend Dev, lend
+      Edith, lend Femi
+    With no warden: 40 collisions
+    """
+}
+
+test "the help has the commands for tries" {
+  var tries = Tries.new(1, 1)
+  expect reply(edit tries, "help").contains("\n  {each("back", "try", "tries", "compare")} ")
 }

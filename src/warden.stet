@@ -95,6 +95,14 @@ pub fn Refusal.words(self) -> Text {
   }
 }
 
+pub fn Order.words(self) -> Text {
+  match self {
+    :lend(person) => "lend {person.title()}"
+    :chalk(tilt) => "chalk {tilt.name}"
+    :persuade(person) => "persuade {person.title()}"
+  }
+}
+
 pub fn Order.outcome(self, alley: Alley, week: Week) -> Text {
   match self {
     :lend(person) => "{person.title()} borrows a narrow umbrella for {span(loan_weeks, week)}."
