@@ -37,3 +37,22 @@ yes "$year" | head -n 3600 | "$PROGRAM" --seed 9223372036854775807 --years 300 >
 expect_text long 'report for year 300'
 expect_text long 'The end of your term'
 if grep -q '.\{81\}' long; then echo 'a line is wider than 80 columns'; exit 1; fi
+
+# At its end, go back two centuries, compare the tries, and return to the last report.
+{ yes "$year" | head -n 3600; printf 'back 7200\nnext 40\ncompare 1\ntry 1\ntries\n'; } |
+  "$PROGRAM" --seed 9223372036854775807 --years 300 > long
+expect_text long 'You go back to week 1 of March, year 101.'
+expect_text long 'Tries 2 and 1 have both played 3,632 weeks.'
+expect_text long '  Week 3 of October, year 101: nothing'
+expect_text long '* Try 1: the report for year 300;'
+test "$(grep -c '^You had' long)" = 2
+test "$(grep '^You had' long | uniq | wc -l)" -eq 1
+if grep -q '.\{81\}' long; then echo 'a line is wider than 80 columns'; exit 1; fi
+
+# Tries are unlimited.
+yes 'next 2
+back 2' | head -n 4000 > moves
+echo tries >> moves
+"$PROGRAM" --seed 11 < moves > out
+expect_text out '  Try 2000: week 3 of March, year 1; 0 orders, 39 collisions'
+expect_text out '* Try 2001: week 1 of March, year 1; 0 orders, 0 collisions'
