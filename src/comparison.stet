@@ -45,6 +45,13 @@ data Comparison {
 }
 
 fn compare(tries: Tries, other: Try) -> Comparison {
+  claim result.weeks == min(plan.weeks_in(tries.moves), plan.weeks_in(other.moves))
+  claim every it in result.differences { it.weeks_before < result.weeks and it.ours != it.theirs }
+  claim covers(result.ours, tries.game.alley, result.weeks)
+  claim covers(result.untended, tries.game.untended, result.weeks)
+  claim plan.fresh_game(tries.game.seed, tries.game.last_year, other.moves) is some(fresh)
+    and covers(result.theirs, fresh.alley, result.weeks)
+
   ours = plan.finished_weeks(tries.moves)
   theirs = plan.finished_weeks(other.moves)
   weeks = min(ours.size, theirs.size)
@@ -65,8 +72,18 @@ fn compare(tries: Tries, other: Try) -> Comparison {
   }
 }
 
-// Covers just the term's first `weeks`.
+// It has the collisions of just the term's first `weeks`, and a score for each whole year of them.
+spec fn covers(figures: Outcome, alley: Alley, weeks: Int) -> Bool {
+  figures.scores.size == weeks / 36
+    and figures.collisions == alley.history.encounters.count(met => {
+      week = met.scene.date.week
+      not met.is_dry and (week.year - 1) * 36 + week.number < weeks
+    })
+}
+
 fn outcome(alley: Alley, weeks: Size) -> Outcome {
+  claim covers(result, alley, weeks)
+
   end = week_after(weeks)
   Outcome {
     collisions: alley.history.encounters.count(met => not met.is_dry and met.scene.date.week < end),

@@ -9,10 +9,39 @@ pub type Move = order(Order) | week | winter
 
 // Plays a fresh game, with moves that were once made in this same seed and term.
 pub fn replay(seed: Seed, years: Year, moves: [Move]) -> Game {
+  claim lead_to(moves, result) and result.seed == seed and result.last_year == years
+
   var game = Game.new(seed, years)
-  for move in moves { game = after(game, move) }
+  for at, move in moves {
+    invariant lead_to(moves[..at], game) and game.seed == seed and game.last_year == years
+
+    game = after(game, move)
+  }
+
   game
 }
+
+// A new game that has been given just these moves, or none if one of them would panic.
+pub spec fn fresh_game(seed: Seed, years: Year, moves: [Move]) -> Game? {
+  // The moves have a week for each that the game's calendar has left behind.
+  claim if result is some(game) {
+    weeks_in(moves)
+      == (game.week.year - 1) * 36 + game.week.number + (if game.stage == :tending { 0 } else { 1 })
+  }
+
+  last = moves.last() else return known_start(seed, years)
+  known_after(try fresh_game(seed, years, moves[..moves.size - 1]), last)
+}
+
+// A proof reads an optional result as none if the call doesn't return.
+fn known_start(seed: Seed, years: Year) -> Game? { Game.new(seed, years) }
+fn known_after(game: Game, move: Move) -> Game? { after(game, move) }
+
+pub spec fn lead_to(moves: [Move], game: Game) -> Bool {
+  fresh_game(game.seed, game.last_year, moves) is some(fresh) and identical(game, fresh)
+}
+
+pub spec fn weeks_in(moves: [Move]) -> Int { moves.count(move => move == :week) }
 
 fn after(take game: Game, move: Move) -> Game {
   match move {
@@ -27,9 +56,18 @@ fn after(take game: Game, move: Move) -> Game {
 // The moves that are left on going back to the start of an earlier week, before its orders.
 pub fn rewound(moves: [Move], weeks: Int) -> [Move] {
   require weeks >= 0
+  claim result.size <= moves.size and result == moves[..result.size]
+  claim weeks_in(result) == max(weeks_in(moves) - weeks, 0)
+
+  // It ends before the week's orders, and after any winter that led to the week.
+  claim result.is_empty() or result[result.size - 1] is not :order(_)
+  claim if 0 < result.size < moves.size { moves[result.size] != :winter }
 
   var end = moves.size, undone = 0
   while end > 0 {
+    invariant undone <= weeks and weeks_in(moves[..end]) + undone == weeks_in(moves)
+    invariant if end < moves.size and moves[end] == :winter { undone < weeks }
+
     match moves[end - 1] {
       :week | :winter if undone == weeks => break
       :week => undone += 1
@@ -44,8 +82,12 @@ pub fn rewound(moves: [Move], weeks: Int) -> [Move] {
 
 // The orders of each week that has been played to its end.
 pub fn finished_weeks(moves: [Move]) -> List<List<Order>> {
+  claim result.size == weeks_in(moves)
+
   var weeks = List<List<Order>>(), orders = List<Order>()
-  for move in moves {
+  for at, move in moves {
+    invariant weeks.size == weeks_in(moves[..at])
+
     match move {
       :order(order) => orders.push(order)
       :week => weeks.push(replace(edit orders, []))

@@ -17,10 +17,35 @@ pub type Tries {
   pub readonly moves: List<Move> = [],       // that led to that game
   pub readonly kept: Map<Int, Try> = Map(),  // all but the present one
 }
+  // Nothing but the present try's own moves shows in its game.
+  claim plan.lead_to(@moves, @game)
+  claim every method {
+    @game.seed == old @game.seed and @game.last_year == old @game.last_year
+  }
+
+  // Each number up to the count belongs to exactly one try.
+  claim 1 <= @present <= @kept.size + 1
+  claim every number: Int {
+    @kept.has(number) == (1 <= number <= @kept.size + 1 and number != @present)
+  }
+
+  // Nothing that's done in one try changes another, or loses it.
+  claim every method {
+    every number, was in old @kept {
+      if number == @present { @moves == was.moves } else { @kept.get(number) == was }
+    }
+  }
+
+  // A try that's left is kept with all of its moves.
+  claim every method {
+    @present == old @present or @kept.get(old @present)?.moves == old @moves
+  }
 
 pub fn Tries.new(seed: Seed, years: Year) -> Tries { Tries { game: Game.new(seed, years) } }
 
 pub fn Tries.give(edit self, order: Order) {
+  claim if fails { identical(self, old self) } else { @moves == old @moves + [:order(order)] }
+
   @game.give(order)
   @moves.push(:order(order))
 }
@@ -45,6 +70,8 @@ pub fn Tries.present_try(self) -> Try {
 // Begins a new try, or returns false if there's nothing to take back.
 pub fn Tries.go_back(edit self, weeks: Int) -> Bool {
   require weeks >= 0
+  claim @moves == plan.rewound(old @moves, weeks) and result == (@moves != old @moves)
+  claim if result { @present == (old self).count() + 1 } else { identical(self, old self) }
 
   moves = plan.rewound(@moves, weeks)
   if moves.size == @moves.size { return false }
@@ -54,13 +81,19 @@ pub fn Tries.go_back(edit self, weeks: Int) -> Bool {
 
 // Returns false unless that's the number of another try.
 pub fn Tries.take_up(edit self, number: Int) -> Bool {
-  other = @kept.swap_remove(number) else return false
+  claim result == (old @kept).has(number)
+  claim if result { @present == number } else { identical(self, old self) }
+
+  other = @kept.get(number) else return false
   @switch_to(number, other.moves)
   true
 }
 
 fn Tries.switch_to(edit self, number: Int, take moves: List<Move>) {
+  proved require number == @count() + 1 or @kept.get(number)?.moves == moves
+
   @kept[@present] = @present_try()
+  _ = @kept.swap_remove(number)
   @present = number
   @game = plan.replay(@game.seed, @game.last_year, moves)
   @moves = moves
