@@ -19,6 +19,9 @@ Each week you see both crowds and a doubtful forecast. You get 2 coins a week, a
 | `chalk left` | 3 | Puts a hint on the wall for a week. Only the soaked and shaken read it. |
 | Enter, `next 4` | | Lets a week pass, or several. |
 | `why`, `why 12` | | Explains the latest collision, or any encounter, and who got its habits from whom. |
+| `back`, `back 4` | | Goes back a week, or several, in a new try, and keeps the old one. `back 0` takes back just this week's orders. |
+| `tries`, `try 1` | | Lists your tries, or takes one up just as you left it. They last until you quit. |
+| `compare 1` | | Sets this try beside another, over the weeks that both have finished. |
 | `collisions`, `who ada`, `people`, `look`, `help`, `quit` | | |
 
 Winter ends a loan or a promise early, and you're told so when you give the order.
@@ -27,13 +30,28 @@ A year is good if 95% of November's passings are dry. Its report shows what the 
 have done with no warden. A dry month undoes your work, but it also leaves everyone easy to sway,
 so keep some coins for the first rain after it. Each spring brings ten strangers who tilt the other way.
 
-The same seed and the same lines give the same game, so you can try an experiment:
+The same seed and the same lines give the same game, so you can try an experiment. Let a year go
+by, go back to September, chalk one hint, and compare the two tries:
 
-    printf 'next 40\nnext 4\n' | tmp/main --seed 1 --years 1
-    printf 'next 24\nchalk left\nnext 40\nnext 4\n' | tmp/main --seed 1 --years 1
+    printf '%s\n' 'next 40' 'next 4' 'back 12' 'chalk left' 'next 40' 'next 4' \
+      'try 1' 'tries' 'compare 2' | tmp/main --seed 1 --years 1
+
+The last two answers are:
+
+    * Try 1: the report for year 1; 0 orders, 228 collisions
+      Try 2: the report for year 1; 1 order, 125 collisions
+    Tries 1 and 2 have both played 36 weeks.
+    Try 1: 228 collisions; scores 70%
+      Week 1 of September, year 1: nothing
+    Try 2: 125 collisions; scores 100%
+      Week 1 of September, year 1: chalk left
+    With no warden: 228 collisions; scores 70%
 
 A seed fixes the weather, the forecasts and the delays, but not each person's luck. An order can
 change the luck of people it never reaches, so one trial on one seed is no proof.
+
+`back`, `try` and `compare` replay a try from the term's first week, which takes about a tenth of a
+second for each century.
 
 ## What's proved, and what's tested
 The proofs cover the game's state and its record, and stop where those are put into words. They
@@ -42,7 +60,7 @@ don't rule out a panic.
 Proved:
 - In every recorded encounter, the two stay dry exactly when their umbrellas fit, at their own
   heights and with habits of their own. Two who tilt to the same side always fit, and so does a narrow umbrella.
-- The record is never rewritten, and tracing a habit back through it always reaches a beginning.
+- A try's record is never rewritten, and tracing a habit back through it always reaches a beginning.
 - A week's weather and forecast come from the seed and the date alone, and the seed never changes.
   No order touches the alley that has no warden.
 - People meet only in a rush hour that it rained on, and in a mixed crowd exactly on a day with a
@@ -66,6 +84,14 @@ Proved:
   ways first is only tested.
 - Each spring, ten strangers replace ten people of one train. They tilt left or right, and never to
   the side that more of the alley did.
+- The present try's game, with its purse and its record, is exactly a fresh game of this seed and term
+  that has been given only that try's orders, weeks and winters.
+- Nothing that's done in one try changes or loses another, and a try is taken up just as it was left.
+- Going back leads to the start of the week that many weeks earlier, or of the term's first, and keeps
+  all that came before. It begins a try with the next unused number, unless there's nothing to undo.
+- A comparison counts the collisions of exactly the weeks that both tries have finished, and has as
+  many scores as years that both have finished. It lists no later week's orders. The scores themselves,
+  and which of the earlier weeks and orders it lists, are only tested.
 
 Checked each time that a habit is recorded, with a proof that nothing gets past the check:
 - Someone who copied was really soaked, and copied the person who soaked them or one who passed dry
@@ -83,6 +109,8 @@ Only tested:
 - That a seed and the same lines give the game that they always gave, for one two-year game.
 - That a typed line gives the orders that it names or lets that many weeks pass, and that winter
   comes to both alleys between the years.
+- What `tries` and `compare` print, and that other answers read as in a fresh game. A model, in
+  src/tries.tests, plays each try as a game of its own, and takes its figures from the diary and reports.
 - The allowance, how often it rains and the forecast is right, and that each kind of order helps.
 
 Most of the spacing of the pages, and the lengths of the report's bars, aren't checked. That lines fit in
