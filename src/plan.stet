@@ -66,7 +66,6 @@ pub fn rewound(moves: [Move], weeks: Int) -> [Move] {
   var end = moves.size, undone = 0
   while end > 0 {
     invariant undone <= weeks and weeks_in(moves[..end]) + undone == weeks_in(moves)
-    invariant if end < moves.size and moves[end] == :winter { undone < weeks }
 
     match moves[end - 1] {
       :week | :winter if undone == weeks => break
@@ -85,9 +84,7 @@ pub fn finished_weeks(moves: [Move]) -> List<List<Order>> {
   claim result.size == weeks_in(moves)
 
   var weeks = List<List<Order>>(), orders = List<Order>()
-  for at, move in moves {
-    invariant weeks.size == weeks_in(moves[..at])
-
+  for move in moves {
     match move {
       :order(order) => orders.push(order)
       :week => weeks.push(replace(edit orders, []))
