@@ -1,8 +1,7 @@
 # Notes
 
 ## Open questions
-- Is a count that's too long to read, such as `back 99999999999999999999`, "unreadable" or "too many
-  weeks"? It's taken as unreadable, as it is by `next`. Any count of up to 18 digits is read.
+None.
 
 ## Rules that must always hold
 1. Two people pass dry exactly when their umbrellas fit, given their heights and tilts.
@@ -16,11 +15,13 @@
    week with another. Nobody whose tilt differs at the week's end is left out.
 9. The weeks that I'm told a loan or a promise will last are the weeks that it lasts.
 10. A seed and the same lines give the same encounters, habits, coins and scores as they always have.
-11. In any try, every command but `back`, `try`, `tries` and `compare` answers exactly as in a fresh
-    game of this seed and term, given only that try's orders and weeks. Nothing undone shows in a
-    purse, a story or a report.
-12. Nothing that I do in one try changes another.
+11. In any try, every command but `back`, `try`, `tries`, `compare` and `follow` answers exactly as
+    in a fresh game of this seed and term, given only that try's orders and weeks. Nothing undone
+    shows in a purse, a story or a report.
+12. Nothing that I do in one try changes another. Following a try never changes that try.
 13. A comparison never counts a week that only one of the two tries has finished.
+14. If I go back and follow the try that I left, changing nothing, each week that I follow goes
+    exactly as it did before.
 
 ## Other rules
 - A term is three years, and `--years` chooses another. There are no saved games.
@@ -60,8 +61,16 @@
   Winter counts for no week, so `back` never stops at a report, and `back 0` never undoes a winter.
   It begins a try with the next unused number, unless it would undo no week and no accepted order.
 - `try N` returns to a try as it was left, with that week's orders, and on the same side of winter.
-  `try` and `compare` refuse the present try's own number.
+  `try`, `compare` and `follow` refuse the present try's own number.
 - `tries` counts all of a try's accepted orders, even this week's. `compare` lists only the weeks that
   both have finished and whose accepted orders differ, even just in sequence. It gives November's
   score for each year that both have finished.
+- `follow N` gives, after any orders that I've given this week, those that were accepted in the same
+  week of try N, in their sequence. Each is paid for or refused as if I'd typed it, and a refusal
+  doesn't stop the rest. A week in which try N gave orders has a heading, even if all are refused.
+- `follow N` stops after the last week that try N has finished, or at the year's report, but not for
+  the big rains. At a report it first lets winter pass, unless try N has no week to follow. Then it
+  changes nothing. It begins no try, and its orders and weeks are the present try's own.
+- A count that's too long to read, such as `back 99999999999999999999`, is unreadable, and not too
+  many weeks. Any count of up to 18 digits is read.
 - A try's number is printed and typed without commas, like a year's or an encounter's.
