@@ -23,6 +23,7 @@ pub type Command =
   | orders(List<Order>)
   | back(WeeksBack)
   | take_up(number: Int)
+  | follow(number: Int)
   | ask(Question)
   | quit
 
@@ -53,7 +54,8 @@ pub fn parse(line: Str) -> Command {
     ["back", ..] => fail Mistake.weeks_back
     ["try", number] => :take_up(number.to_int() else fail Mistake.other_try)
     ["compare", number] => :ask(:comparison(number.to_int() else fail Mistake.other_try))
-    ["try" | "compare", ..] => fail Mistake.other_try
+    ["follow", number] => :follow(number.to_int() else fail Mistake.other_try)
+    ["try" | "compare" | "follow", ..] => fail Mistake.other_try
     ["tries"] => :ask(:tries)
     ["why"] => :ask(:latest_collision)
     ["why" | "who", word] => :ask(subject(word) else fail Mistake.subject)
@@ -99,6 +101,8 @@ pub fn help() -> Text {
       back [WEEKS]      go back a week, or several, in a new try (0 takes back
                         just this week's orders)
       try NUMBER        take up another try, just as you left it
+      follow NUMBER     play on with another try's orders, at their usual prices,
+                        as far as it got or to the year's report
       tries             every try, and where it stands
       compare NUMBER    this try beside another, over the weeks both have played
       quit
@@ -123,4 +127,5 @@ expect parse(each("back -1", "back two", "back 1 2", "back 99999999999999999999"
 expect parse("try 2") == :take_up(2) and parse("tries") == :ask(:tries)
 expect parse(each("try", "try two", "try 1 2")) fails :other_try
 expect parse("compare 2") == :ask(:comparison(2))
+expect parse("FOLLOW 2") == :follow(2)
 expect parse("dance") fails :unknown

@@ -1,6 +1,6 @@
 // A warden's term, one week at a time.
 import ./alley { Alley, Spring }
-import ./calendar { Week, Year, first_week }
+import ./calendar { Week, Year, first_week, weeks_in_year }
 import ./cast { Person }
 import ./dice { Seed }
 import ./history { EncounterId, HabitId }
@@ -40,6 +40,10 @@ pub fn Game.forecast(self) -> Forecast {
   claim result == weather.of_week(@seed, @week).forecast
 
   weather.of_week(@seed, @week).forecast
+}
+
+pub fn Game.weeks_finished(self) -> Size {
+  (@week.year - 1) * weeks_in_year + @week.number + (if @stage == :tending { 0 } else { 1 })
 }
 
 pub fn Game.give(edit self, order: Order) {

@@ -27,7 +27,7 @@ pub fn closing(game: Game) -> Page {
 pub fn answer(edit tries: Tries, line: Str) -> Page? {
   // A question or a mistake costs nothing, and takes no time.
   claim identical(tries, old tries)
-    or commands.parse(line) returns :next(_) | :orders(_) | :back(_) | :take_up(_)
+    or commands.parse(line) returns :next(_) | :orders(_) | :back(_) | :take_up(_) | :follow(_)
 
   var page = Page.new()
   command = commands.parse(line) catch mistake {
@@ -40,6 +40,7 @@ pub fn answer(edit tries: Tries, line: Str) -> Page? {
     :orders(orders) => give(edit page, edit tries, orders)
     :back(weeks) => go_back(edit page, edit tries, weeks)
     :take_up(number) => take_up(edit page, edit tries, number)
+    :follow(number) => follow(edit page, edit tries, number)
     :ask(question) => explain(edit page, tries, question)
     :quit => return none
   }
@@ -122,6 +123,34 @@ fn take_up(edit page: Page, edit tries: Tries, number: Int) {
   }
 
   page.say("You take up try {number} again.")
+  show_state(edit page, tries.game)
+}
+
+// Plays on in the present try, with the orders that another gave in the same weeks.
+fn follow(edit page: Page, edit tries: Tries, number: Int) {
+  other = tries.kept.get(number) else {
+    page.say(Mistake.other_try.advice)
+    return
+  }
+
+  weeks = tries.weeks_to_follow(other)
+  if weeks.is_empty() {
+    page.say("Try {number} has no more weeks to follow.")
+    return
+  }
+
+  if tries.game.stage == :year_end { diary.spring(edit page, tries.pass_winter()) }
+  for orders in weeks {
+    if not orders.is_empty() {
+      page.line()
+      page.say("Try {number}'s orders for {tries.game.week.title()}:")
+    }
+
+    give(edit page, edit tries, orders)
+    log = tries.play_week()
+    diary.week(edit page, tries.game.alley, log)
+  }
+
   show_state(edit page, tries.game)
 }
 

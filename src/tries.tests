@@ -12,10 +12,10 @@ fn played(seed: Seed, years: Year, lines: [Str]) -> Tries {
   tries
 }
 
-// The line's answer is this sentence, and then what `look` shows.
-fn check_arrival(edit tries: Tries, line: Str, sentence: Str) {
+// The line's answer is this text, and then what `look` shows.
+fn check_arrival(edit tries: Tries, line: Str, text: Str) {
   said = reply(edit tries, line)
-  expect said == "{sentence}\n{reply(edit tries, "look")}"
+  expect said == "{text}\n{reply(edit tries, "look")}"
 }
 
 test "going back from the last report reopens the term" {
@@ -78,8 +78,8 @@ test "an encounter that was undone can't be asked about until it happens again" 
 
 test "only another try that exists can be named" {
   var tries = played(11, 1, ["", "back"])
-  number = each("", "0", "-1", "2", "3", "one", "1 1")
-  expect reply(edit tries, "{each("try", "compare")} {number}")
+  number = each("", "0", "-1", "2", "3", "one", "1 1", "99999999999999999999")
+  expect reply(edit tries, "{each("try", "compare", "follow")} {number}")
     == "Name another try. Type \"tries\" to see them."
   expect tries == played(11, 1, ["", "back"])
 }
@@ -115,6 +115,180 @@ test "a try stays on its own side of winter" {
     """
   expect reply(edit tries, "lend ada") == "There's nothing to tend until the alley fills again."
   expect reply(edit tries, "").contains("Winter, and then spring")
+}
+
+test "following gives each week's orders under a heading, and shows the outlook once" {
+  var tries = played(11, 1, ["next 3", "lend ada", "persuade vera", "", "chalk left", "next 2"])
+  before = tries.present_try()
+  _ = reply(edit tries, "back 4")
+  check_arrival(
+    edit tries,
+    "follow 1",
+    """
+
+      Week 3 of March, year 1.
+        Mon  downpour  1 collision in 40 passings
+        Took to tilting right: Jonah.
+        Ask why: #147 Mon evening: Quinn (right) met Jonah (lift)
+
+      Try 1's orders for week 4 of March, year 1:
+      Ada borrows a narrow umbrella for 2 weeks. That leaves 5 coins.
+      Vera, who tilts left, will take the early train for 4 weeks. That leaves 3
+      coins.
+
+      Week 4 of March, year 1.
+        Mon  showers   1 collision in 19 passings
+        Tue  downpour  1 collision in 38 passings
+        Wed  downpour  2 collisions in 38 passings
+        Thu  downpour  1 collision in 38 passings
+        Fri  downpour  all 38 passings dry
+        Took to tilting right: Vera.
+        Ask why: #263 Thu morning: Vera (left) met Jonah (right)
+
+      Try 1's orders for week 1 of April, year 1:
+      You chalk LEFT on the wall. It'll last the week. That leaves 2 coins.
+
+      Week 1 of April, year 1.
+        Mon  showers   all 19 passings dry
+        Tue  downpour  all 38 passings dry
+        Thu  showers   all 19 passings dry
+        Fri  showers   all 19 passings dry
+
+      Week 2 of April, year 1.
+        Mon  showers   all 19 passings dry
+        Tue  downpour  all 38 passings dry
+        Wed  showers   all 19 passings dry
+        Thu  downpour  all 38 passings dry
+        Fri  downpour  all 38 passings dry
+      """,
+  )
+  expect tries.present_try() == before and tries.kept.get(1) == before
+  expect reply(edit tries, "tries") == """
+      Try 1: week 3 of April, year 1; 3 orders, 45 collisions
+    * Try 2: week 3 of April, year 1; 3 orders, 45 collisions
+    """
+}
+
+fn check_nothing_to_follow(edit tries: Tries, number: Int) {
+  before = copy tries
+  expect reply(edit tries, "follow {number}") == "Try {number} has no more weeks to follow."
+  expect tries == before
+}
+
+test "following runs through the big rains to the end of the term" {
+  var tries = played(1, 1, ["next 24", "chalk left", "next 7", "lend ada", "next", "next 4"])
+  for line in ["back 16", "chalk left"] { _ = reply(edit tries, line) }
+  said = reply(edit tries, "follow 1")
+  expect said.lines().filter(line => line.starts_with("Try")) == [
+    "Try 1's orders for week 1 of September, year 1:",
+    "Try 1's orders for week 4 of October, year 1:",
+  ]
+  expect said.ends_with(reply(edit tries, "look")) and not said.contains("THE BIG RAINS")
+  expect reply(edit tries, "compare 1") == """
+    Tries 2 and 1 have both played 36 weeks.
+    Try 2: 125 collisions; scores 100%
+      Week 1 of August, year 1: chalk left
+    Try 1: 125 collisions; scores 100%
+      Week 1 of August, year 1: nothing
+    With no warden: 228 collisions; scores 70%
+    """
+  check_nothing_to_follow(edit tries, 1)
+}
+
+test "this week's own orders come first, and those of an unfinished week aren't followed" {
+  var tries = played(11, 1, ["next 3", "lend bram ada", "next", "lend cleo", "back 1", "lend dev"])
+  _ = reply(edit tries, "follow 1")
+  check_nothing_to_follow(edit tries, 1)
+  expect reply(edit tries, "look").contains("Lent to   Ada, Bram and Dev\n")
+  expect reply(edit tries, "compare 1") == """
+    Tries 2 and 1 have both played 4 weeks.
+    Try 2: 40 collisions
+      Week 4 of March, year 1: lend Dev, lend Bram, lend Ada
+    Try 1: 40 collisions
+      Week 4 of March, year 1: lend Bram, lend Ada
+    With no warden: 40 collisions
+    """
+
+  _ = reply(edit tries, "back 1")
+  expect tries.game == played(11, 1, ["next 3"]).game
+}
+
+test "a followed order can be refused, and the rest go ahead" {
+  var tries = played(11, 1, ["next 3", "lend ada", "chalk left", "lend bram", "", "back"])
+  _ = reply(edit tries, "lend ada cleo dev edith")
+  expect reply(edit tries, "follow 1").starts_with("""
+
+    Try 1's orders for week 4 of March, year 1:
+    Ada already has a narrow umbrella.
+    That costs 3 coins, which is more than you have.
+    Bram borrows a narrow umbrella for 2 weeks. That leaves 1 coin.
+
+    Week 4 of March, year 1.
+    """)
+  expect tries.moves == played(11, 1, ["next 3", "lend ada cleo dev edith bram", ""]).moves
+}
+
+test "any try that's ahead can be followed, and none that's level or behind" {
+  var tries = played(11, 1, ["next 2", "back 2", "FOLLOW 1"])
+  check_nothing_to_follow(edit tries, 1)
+  _ = reply(edit tries, "next")
+  check_nothing_to_follow(edit tries, 1)
+  for line in ["try 1", "follow 2"] { _ = reply(edit tries, line) }
+  expect reply(edit tries, "tries") == """
+    * Try 1: week 4 of March, year 1; 0 orders, 40 collisions
+      Try 2: week 4 of March, year 1; 0 orders, 40 collisions
+    """
+}
+
+test "following stops at the report, and from there begins with winter" {
+  var tries = played(8, 2, ["next 40", "next 3", "lend ada", "", "", "chalk right", "next 2"])
+  for line in ["back 4", "follow 1"] { _ = reply(edit tries, line) }
+  expect reply(edit tries, "tries") == """
+      Try 1: week 3 of March, year 2; 2 orders, 345 collisions
+    * Try 2: the report for year 1; 1 order, 336 collisions
+    """
+  check_arrival(
+    edit tries,
+    "follow 1",
+    """
+
+      == Winter, and then spring ===================================================
+      Hoods, snow and no umbrellas. Last year's habit is now second nature to Femi,
+      Greta, Jonah, Kit, Lena and Gus. The rest go back to their old ways.
+
+      Bea, Kofi, Hana, Alf, Yusuf, Dot, June, Emil, Xenia and Cyril have moved away.
+      The late train brings Olga, Pablo, Ruth, Soren, Tess, Ugo, Viv, Wanda, Yara
+      and Zeke, from a town where everybody tilts right.
+
+      Try 1's orders for week 1 of March, year 2:
+      You chalk RIGHT on the wall. It'll last the week. That leaves 3 coins.
+
+      Week 1 of March, year 2.
+        Wed  showers   6 collisions in 20 passings
+        Fri  downpour  3 collisions in 40 passings
+        Took to tilting left: Dev, Hugo, Quinn and Sam.
+        Took to tilting right: Ned, Umar and Gus.
+        Ask why: #1759 Fri morning: Wanda (right) met Gus (left)
+
+      Week 2 of March, year 2.
+        Thu  showers   all 20 passings dry
+      """,
+  )
+  expect reply(edit tries, "compare 1") == """
+    Tries 2 and 1 have both played 38 weeks.
+    Try 2: 345 collisions; scores 79%
+    Try 1: 345 collisions; scores 79%
+    With no warden: 347 collisions; scores 79%
+    """
+}
+
+test "winter doesn't pass for a try that has finished no week of spring" {
+  var tries = played(8, 2, ["next 40", "next 4", "", "lend ada", "back 1", "follow 1"])
+  check_nothing_to_follow(edit tries, 1)
+  expect reply(edit tries, "tries") == """
+      Try 1: week 1 of March, year 2; 1 order, 336 collisions
+    * Try 2: the report for year 1; 0 orders, 336 collisions
+    """
 }
 
 // The model gives each try a two-year game of its own, which never goes back.
@@ -387,5 +561,6 @@ test "another sequence is a difference, a refused order isn't shown, and long li
 
 test "the help has the commands for tries" {
   var tries = Tries.new(1, 1)
-  expect reply(edit tries, "help").contains("\n  {each("back", "try", "tries", "compare")} ")
+  expect reply(edit tries, "help")
+    .contains("\n  {each("back", "try", "tries", "compare", "follow")} ")
 }
