@@ -336,6 +336,31 @@ fn retyped(seed: Seed, weeks: [List<Text>]) -> ModelTry {
   model
 }
 
+// Types the leader's orders by hand, a week at a time, and returns what following should say.
+fn ModelTry.follow(edit self, leader: ModelTry, number: Int) -> Text {
+  if leader.weeks() <= @weeks() { return "Try {number} has no more weeks to follow." }
+
+  var parts = List<Text>()
+  if @fresh.game.stage == :year_end { parts.push(@wait_without_looking()) }
+  while @weeks() < leader.weeks() and @fresh.game.stage == :tending {
+    orders = leader.orders[@weeks()]
+    if not orders.is_empty() {
+      parts.push("\nTry {number}'s orders for {@fresh.game.week.title()}:")
+    }
+
+    for order in orders { parts.push(@enter(order)) }
+    parts.push(@wait_without_looking())
+  }
+
+  parts.push(@enter("look"))
+  parts.join("\n")
+}
+
+fn ModelTry.wait_without_looking(edit self) -> Text {
+  said = @enter("")
+  said.strip_suffix("\n" + @enter("look")) else panic("waiting ends with a look")
+}
+
 fn ModelTry.figures(self, weeks: Int) -> Text {
   scores = if weeks < 36 { "" } else { "; scores " + @scores[..weeks / 36].join(", ") }
   @collisions[..weeks].sum().with_noun("collision") + scores
@@ -393,6 +418,7 @@ type Step =
   | chalk(Tilt)
   | back(Span)
   | take_up(u8)
+  | follow(u8)
 
 type Steps = List<Step> where it.size <= 20
 
@@ -427,6 +453,16 @@ fn check_steps(seed: Seed, steps: [Step]) {
       :take_up(choice) => {
         present = Int(choice) % models.size
         _ = reply(edit tries, "try {present + 1}")
+      }
+      :follow(choice) => {
+        other = Int(choice) % models.size
+        leader = copy models[other]
+        expect reply(edit tries, "follow {other + 1}")
+          == if other == present {
+            "Name another try. Type \"tries\" to see them."
+          } else {
+            models[present].follow(leader, other + 1)
+          }
       }
     }
 
@@ -470,6 +506,59 @@ test "so does each try of a hunt across winter and the term's end" {
     :take_up(1),
     :wait(:week),
   ])
+}
+
+test "so does a try that follows others after a change, across winter and to the term's end" {
+  check_steps(each(1, 8), [
+    :persuade(:vera),
+    :wait(:year),
+    :chalk(:left),
+    :lend(:ada),
+    :finish_year,
+    :lend(:olga),
+    :wait(:month),
+    :persuade(:vera),
+    :chalk(:right),
+    :finish_year,
+    :back(:year),
+    :back(each(Span.all)),
+    :chalk(:duck),
+    :lend(:ada),
+    :follow(0),
+    :follow(0),
+    :follow(0),
+    :take_up(1),
+    :follow(2),
+    :take_up(0),
+  ])
+}
+
+// What the warden does in one week, and how many weeks later the next such week comes.
+data BusyWeek { orders: Orders, gap: Gap }
+type Orders = List<Order> where it.size <= 6
+type Gap = Int where 1 <= it <= 20
+type BusyWeeks = List<BusyWeek> where it.size <= 12
+type Undone = Int where 1 <= it <= 80
+
+test "going back and following, with no change, plays each week as it went before" (
+  seed: Seed,
+  busy: BusyWeeks,
+  undone: Undone,
+) {
+  set_time_limit(120s)
+  var tries = Tries.new(seed, 2)
+  _ = reply(edit tries, "")
+  for week in busy {
+    for order in week.orders { _ = reply(edit tries, order.words()) }
+    for _ in 0..week.gap { _ = reply(edit tries, "") }
+  }
+
+  // A winter that has passed isn't followed until the week after it is finished.
+  if tries.moves.last() == :winter { _ = reply(edit tries, "") }
+  before = copy tries
+  for line in ["back {undone}", "follow 1", "follow 1"] { _ = reply(edit tries, line) }
+  expect tries.game == before.game and tries.moves == before.moves
+  expect tries.kept.get(1) == before.present_try()
 }
 
 test "a year's score is compared once both tries have finished it" {
