@@ -56,3 +56,13 @@ echo tries >> moves
 "$PROGRAM" --seed 11 < moves > out
 expect_text out '  Try 2000: week 3 of March, year 1; 0 orders, 39 collisions'
 expect_text out '* Try 2001: week 1 of March, year 1; 0 orders, 0 collisions'
+
+# Go back two centuries and follow the first try, a year at a time, to the same last report.
+{ yes "$year" | head -n 3600; echo 'back 7200'; yes 'follow 1' | head -n 201; echo tries; } |
+  "$PROGRAM" --seed 9223372036854775807 --years 300 > long
+expect_text long "Try 1's orders for week 3 of October, year 300:"
+test "$(grep -c '^Try 1 has no more weeks to follow' long)" = 1
+test "$(grep -c '^You had' long)" = 2
+test "$(grep '^You had' long | uniq | wc -l)" -eq 1
+test "$(sed -n 's/^. Try [12]: //p' long | uniq -d | wc -l)" -eq 1
+if grep -q '.\{81\}' long; then echo 'a line is wider than 80 columns'; exit 1; fi
