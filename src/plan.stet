@@ -43,6 +43,19 @@ pub spec fn lead_to(moves: [Move], game: Game) -> Bool {
 
 pub spec fn weeks_in(moves: [Move]) -> Int { moves.count(move => move == :week) }
 
+// The orders that were given once just this many weeks had been finished.
+pub spec fn orders_in(moves: [Move], week: Int) -> [Order] {
+  claim if week > weeks_in(moves) { result.is_empty() }
+
+  last = moves.last() else return []
+  earlier = orders_in(moves[..moves.size - 1], week)
+  if last is :order(order) and weeks_in(moves) == week { earlier + [order] } else { earlier }
+}
+
+pub spec fn begins_with(moves: [Move], start: [Move]) -> Bool {
+  start.size <= moves.size and moves[..start.size] == start
+}
+
 fn after(take game: Game, move: Move) -> Game {
   match move {
     :order(order) => game.give(order) catch _ { panic("the order was accepted the first time") }
@@ -82,9 +95,13 @@ pub fn rewound(moves: [Move], weeks: Int) -> [Move] {
 // The orders of each week that has been played to its end.
 pub fn finished_weeks(moves: [Move]) -> List<List<Order>> {
   claim result.size == weeks_in(moves)
+  claim every week, orders in result { orders == orders_in(moves, week) }
 
   var weeks = List<List<Order>>(), orders = List<Order>()
-  for move in moves {
+  for at, move in moves {
+    invariant weeks.size == weeks_in(moves[..at]) and orders == orders_in(moves[..at], weeks.size)
+    invariant every week, given in weeks { given == orders_in(moves[..at], week) }
+
     match move {
       :order(order) => orders.push(order)
       :week => weeks.push(replace(edit orders, []))

@@ -5,9 +5,10 @@ import ./comparison
 import ./diary
 import ./game { Game }
 import ./page { Page }
+import ./plan
 import ./report
 import ./stories
-import ./tries { Tries }
+import ./tries { Tries, weeks_ahead }
 import ./warden { Order }
 
 pub fn opening(game: Game) -> Page {
@@ -73,7 +74,13 @@ fn explain(edit page: Page, tries: Tries, question: Question) {
 }
 
 fn give(edit page: Page, edit tries: Tries, orders: [Order]) {
+  claim only_plays_on(tries, old tries)
+  claim plan.weeks_in(tries.moves) == plan.weeks_in(old tries.moves)
+
   for order in orders {
+    invariant only_plays_on(tries, old tries)
+    invariant plan.weeks_in(tries.moves) == plan.weeks_in(old tries.moves)
+
     tries.give(order) catch refusal {
       page.say(refusal.words())
       continue
@@ -128,6 +135,16 @@ fn take_up(edit page: Page, edit tries: Tries, number: Int) {
 
 // Plays on in the present try, with the orders that another gave in the same weeks.
 fn follow(edit page: Page, edit tries: Tries, number: Int) {
+  claim only_plays_on(tries, old tries)
+
+  // It plays every week that the other try has finished, up to the next report, or changes nothing.
+  spec finished = plan.weeks_in((old tries).moves)
+  claim if (old tries.kept).get(number) is some(theirs) and plan.weeks_in(theirs.moves) > finished {
+    plan.weeks_in(tries.moves) == finished + weeks_ahead(finished, plan.weeks_in(theirs.moves))
+  } else {
+    identical(tries, old tries)
+  }
+
   other = tries.kept.get(number) else {
     page.say(Mistake.other_try.advice)
     return
@@ -140,7 +157,10 @@ fn follow(edit page: Page, edit tries: Tries, number: Int) {
   }
 
   if tries.game.stage == :year_end { diary.spring(edit page, tries.pass_winter()) }
-  for orders in weeks {
+  for at, orders in weeks {
+    invariant only_plays_on(tries, old tries)
+    invariant plan.weeks_in(tries.moves) == finished + at
+
     if not orders.is_empty() {
       page.line()
       page.say("Try {number}'s orders for {tries.game.week.title()}:")
@@ -152,6 +172,13 @@ fn follow(edit page: Page, edit tries: Tries, number: Int) {
   }
 
   show_state(edit page, tries.game)
+}
+
+// It's the same try with nothing undone, and no other has begun or changed.
+spec fn only_plays_on(tries: Tries, earlier: Tries) -> Bool {
+  tries.present == earlier.present
+    and plan.begins_with(tries.moves, earlier.moves)
+    and identical(tries.kept, earlier.kept)
 }
 
 fn show_state(edit page: Page, game: Game) {

@@ -51,6 +51,8 @@ pub fn Tries.give(edit self, order: Order) {
 }
 
 pub fn Tries.play_week(edit self) -> WeekLog {
+  claim @moves == old @moves + [:week] and plan.weeks_in(@moves) == plan.weeks_in(old @moves) + 1
+
   @moves.push(:week)
   @game.play_week()
 }
@@ -70,10 +72,20 @@ pub fn Tries.present_try(self) -> Try {
 // The other try's orders for each week that it has finished, from the next one that this try would
 // play to the end of that week's year.
 pub fn Tries.weeks_to_follow(self, other: Try) -> List<List<Order>> {
+  claim result.size == weeks_ahead(plan.weeks_in(@moves), plan.weeks_in(other.moves))
+  claim every at, orders in result {
+    orders == plan.orders_in(other.moves, plan.weeks_in(@moves) + at)
+  }
+
   theirs = plan.finished_weeks(other.moves)
   first = @game.weeks_finished()
   if first >= theirs.size { return [] }
   theirs[first..].first_items(weeks_in_year - first % weeks_in_year)
+}
+
+// How many more weeks they have finished than we have, up to the next report.
+pub spec fn weeks_ahead(ours: Int, theirs: Int) -> Int {
+  max(min(theirs, (ours / 36 + 1) * 36) - ours, 0)
 }
 
 // Begins a new try, or returns false if there's nothing to take back.
