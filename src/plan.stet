@@ -1,4 +1,6 @@
 // A plan is the moves of one way of playing a term. With the seed, they decide the whole game.
+part proofs/plan
+
 import ./calendar { Year }
 import ./dice { Seed }
 import ./game { Game }
@@ -41,6 +43,10 @@ pub spec fn lead_to(moves: [Move], game: Game) -> Bool {
   fresh_game(game.seed, game.last_year, moves) is some(fresh) and identical(game, fresh)
 }
 
+pub spec fn is_playable(seed: Seed, years: Year, moves: [Move]) -> Bool {
+  fresh_game(seed, years, moves) is not none
+}
+
 pub spec fn weeks_in(moves: [Move]) -> Int { moves.count(move => move == :week) }
 
 // The orders that were given once just this many weeks had been finished.
@@ -55,6 +61,13 @@ pub spec fn orders_in(moves: [Move], week: Int) -> [Order] {
 pub spec fn begins_with(moves: [Move], start: [Move]) -> Bool {
   start.size <= moves.size and moves[..start.size] == start
 }
+
+// The moves began with these, which stop before a week's orders, as they do after going back.
+pub spec fn is_earlier_start(start: [Move], moves: [Move]) -> Bool {
+  begins_with(moves, start) and start.last() is not some(:order(_))
+}
+
+pub spec fn as_moves(orders: [Order]) -> [Move] { orders.map(order => Move.order(order)) }
 
 fn after(take game: Game, move: Move) -> Game {
   match move {

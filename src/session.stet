@@ -77,9 +77,27 @@ fn give(edit page: Page, edit tries: Tries, orders: [Order]) {
   claim only_plays_on(tries, old tries)
   claim plan.weeks_in(tries.moves) == plan.weeks_in(old tries.moves)
 
-  for order in orders {
+  // Orders that a fresh game would accept here are all given, in their sequence.
+  spec planned = (old tries).moves + plan.as_moves(orders)
+  spec is_playable = plan.is_playable((old tries).game.seed, (old tries).game.last_year, planned)
+  claim if is_playable { tries.moves == planned }
+
+  for at, order in orders {
     invariant only_plays_on(tries, old tries)
     invariant plan.weeks_in(tries.moves) == plan.weeks_in(old tries.moves)
+
+    invariant if is_playable { tries.moves == old tries.moves + plan.as_moves(orders[..at]) }
+
+    prove if is_playable {
+      plan.is_playable(tries.game.seed, tries.game.last_year, tries.moves + [:order(order)])
+    } by {
+      plan.a_beginning_is_playable(
+        tries.game.seed,
+        tries.game.last_year,
+        planned,
+        tries.moves + [:order(order)],
+      )
+    }
 
     tries.give(order) catch refusal {
       page.say(refusal.words())
@@ -145,6 +163,12 @@ fn follow(edit page: Page, edit tries: Tries, number: Int) {
     identical(tries, old tries)
   }
 
+  // A try that has only gone back from the other makes the same moves again, and so the same game.
+  claim if (old tries.kept).get(number) is some(theirs)
+      and plan.is_earlier_start(old tries.moves, theirs.moves) {
+    plan.is_earlier_start(tries.moves, theirs.moves)
+  }
+
   other = tries.kept.get(number) else {
     page.say(Mistake.other_try.advice)
     return
@@ -156,10 +180,28 @@ fn follow(edit page: Page, edit tries: Tries, number: Int) {
     return
   }
 
+  spec followed = other.moves
+  spec is_unchanged = plan.is_earlier_start(tries.moves, followed)
+  prove if is_unchanged and tries.game.stage != :tending {
+    plan.begins_with(followed, tries.moves + [:winter])
+  } by {
+    plan.winter_comes_next(tries.game, tries.moves, followed)
+  }
+
   if tries.game.stage == :year_end { diary.spring(edit page, tries.pass_winter()) }
   for at, orders in weeks {
     invariant only_plays_on(tries, old tries)
     invariant plan.weeks_in(tries.moves) == finished + at
+    invariant if is_unchanged { plan.is_earlier_start(tries.moves, followed) }
+
+    spec planned = tries.moves + plan.as_moves(orders)
+    prove if is_unchanged and tries.game.stage == :tending {
+      plan.begins_with(followed, planned + [:week])
+        and plan.is_playable(tries.game.seed, tries.game.last_year, planned)
+    } by {
+      plan.the_week_comes_next(tries.game, tries.moves, followed)
+      plan.a_beginning_is_playable(tries.game.seed, tries.game.last_year, followed, planned)
+    }
 
     if not orders.is_empty() {
       page.line()
@@ -177,6 +219,8 @@ fn follow(edit page: Page, edit tries: Tries, number: Int) {
 // It's the same try with nothing undone, and no other has begun or changed.
 spec fn only_plays_on(tries: Tries, earlier: Tries) -> Bool {
   tries.present == earlier.present
+    and tries.game.seed == earlier.game.seed
+    and tries.game.last_year == earlier.game.last_year
     and plan.begins_with(tries.moves, earlier.moves)
     and identical(tries.kept, earlier.kept)
 }

@@ -23,6 +23,9 @@ pub type Tries {
     @game.seed == old @game.seed and @game.last_year == old @game.last_year
   }
 
+  // A kept try's moves can all be made again.
+  claim every _, other in @kept { plan.is_playable(@game.seed, @game.last_year, other.moves) }
+
   // Each number up to the count belongs to exactly one try.
   claim 1 <= @present <= @kept.size + 1
   claim every number: Int {
@@ -45,6 +48,7 @@ pub fn Tries.new(seed: Seed, years: Year) -> Tries { Tries { game: Game.new(seed
 
 pub fn Tries.give(edit self, order: Order) {
   claim if fails { identical(self, old self) } else { @moves == old @moves + [:order(order)] }
+  claim if plan.is_playable(@game.seed, @game.last_year, old @moves + [:order(order)]) { succeeds }
 
   @game.give(order)
   @moves.push(:order(order))
@@ -58,6 +62,8 @@ pub fn Tries.play_week(edit self) -> WeekLog {
 }
 
 pub fn Tries.pass_winter(edit self) -> Spring {
+  claim @moves == old @moves + [:winter] and @game.stage == :tending
+
   @moves.push(:winter)
   @game.pass_winter()
 }
@@ -93,6 +99,7 @@ pub fn Tries.go_back(edit self, weeks: Int) -> Bool {
   require weeks >= 0
   claim @moves == plan.rewound(old @moves, weeks) and result == (@moves != old @moves)
   claim if result { @present == (old self).count() + 1 } else { identical(self, old self) }
+  claim plan.is_earlier_start(@moves, old @moves)
 
   moves = plan.rewound(@moves, weeks)
   if moves.size == @moves.size { return false }
