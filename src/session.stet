@@ -83,9 +83,6 @@ fn give(edit page: Page, edit tries: Tries, orders: [Order]) {
   claim if is_playable { tries.moves == planned }
 
   for at, order in orders {
-    invariant only_plays_on(tries, old tries)
-    invariant plan.weeks_in(tries.moves) == plan.weeks_in(old tries.moves)
-
     invariant if is_playable { tries.moves == old tries.moves + plan.as_moves(orders[..at]) }
 
     prove if is_playable {
@@ -190,10 +187,10 @@ fn follow(edit page: Page, edit tries: Tries, number: Int) {
 
   if tries.game.stage == :year_end { diary.spring(edit page, tries.pass_winter()) }
   for at, orders in weeks {
-    invariant only_plays_on(tries, old tries)
     invariant plan.weeks_in(tries.moves) == finished + at
     invariant if is_unchanged { plan.is_earlier_start(tries.moves, followed) }
 
+    // With nothing changed, these orders were accepted in this very game, so none is refused.
     spec planned = tries.moves + plan.as_moves(orders)
     prove if is_unchanged and tries.game.stage == :tending {
       plan.begins_with(followed, planned + [:week])

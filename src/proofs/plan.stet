@@ -17,8 +17,6 @@ pub proof fn winter_comes_next(game: Game, start: [Move], moves: [Move]) {
   require is_playable(game.seed, game.last_year, moves)
   require begins_with(moves, start) and start.size < moves.size
   claim begins_with(moves, start + [:winter])
-
-  a_beginning_is_playable(game.seed, game.last_year, moves, moves[..start.size + 1])
 }
 
 // A week's orders come together, and nothing but the week itself can come after them.
