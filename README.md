@@ -21,6 +21,7 @@ Each week you see both crowds and a doubtful forecast. You get 2 coins a week, a
 | `why`, `why 12` | | Explains the latest collision, or any encounter, and who got its habits from whom. |
 | `back`, `back 4` | | Goes back a week, or several, in a new try, and keeps the old one. `back 0` takes back just this week's orders. |
 | `tries`, `try 1` | | Lists your tries, or takes one up just as you left it. They last until you quit. |
+| `follow 1` | | Plays on in this try with the orders that another gave in the same weeks, at their usual prices. It stops after the last week that the other has finished, or at the year's report. |
 | `compare 1` | | Sets this try beside another, over the weeks that both have finished. |
 | `collisions`, `who ada`, `people`, `look`, `help`, `quit` | | |
 
@@ -46,6 +47,11 @@ The last two answers are:
     Try 2: 125 collisions; scores 100%
       Week 1 of September, year 1: chalk left
     With no warden: 228 collisions; scores 70%
+
+To see what one change does to a busy year, go back, give the new order, and type `follow 1`. Try 1's
+orders are given for you from that week on, after your own, and any that you can no longer give is
+refused as usual. To leave out one of its orders, play that week yourself, and follow from the next.
+At a report, `follow 1` lets winter pass and goes on into the next year.
 
 A seed fixes the weather, the forecasts and the delays, but not each person's luck. An order can
 change the luck of people it never reaches, so one trial on one seed is no proof.
@@ -89,6 +95,10 @@ Proved:
 - Nothing that's done in one try changes or loses another, and a try is taken up just as it was left.
 - Going back leads to the start of the week that many weeks earlier, or of the term's first, and keeps
   all that came before. It begins a try with the next unused number, unless there's nothing to undo.
+- Following a try changes no other try, begins none and undoes nothing. It plays exactly as many weeks
+  as the other has finished beyond yours, up to the next report. If there are none, it changes nothing.
+- If you go back and follow the try that you left, changing nothing, you make the same moves again, and
+  so have the very game that it had after that week. Which orders are given after a change is only tested.
 - A comparison counts the collisions of exactly the weeks that both tries have finished, and has as
   many scores as years that both have finished. It lists no later week's orders. The scores themselves,
   and which of the earlier weeks and orders it lists, are only tested.
@@ -109,8 +119,9 @@ Only tested:
 - That a seed and the same lines give the game that they always gave, for one two-year game.
 - That a typed line gives the orders that it names or lets that many weeks pass, and that winter
   comes to both alleys between the years.
-- What `tries` and `compare` print, and that other answers read as in a fresh game. A model, in
+- What `tries`, `compare` and `follow` print, and that other answers read as in a fresh game. A model, in
   src/tries.tests, plays each try as a game of its own, and takes its figures from the diary and reports.
+  It follows a try by typing that try's orders, a week at a time.
 - The allowance, how often it rains and the forecast is right, and that each kind of order helps.
 
 Most of the spacing of the pages, and the lengths of the report's bars, aren't checked. That lines fit in
