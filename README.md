@@ -60,15 +60,17 @@ change the luck of people it never reaches, so one trial on one seed is no proof
 second for each century.
 
 ## What's proved, and what's tested
-The proofs cover the game's state and its record, and stop where those are put into words. They
-don't rule out a panic.
+The proofs cover what happens in the game, and its record of encounters and habits. They don't rule
+out a crash. For every rule below, two things are only tested: that your line is taken for the command,
+names and number that you typed, and that the answer is put into the right words.
 
 Proved:
 - In every recorded encounter, the two stay dry exactly when their umbrellas fit, at their own
   heights and with habits of their own. Two who tilt to the same side always fit, and so does a narrow umbrella.
 - A try's record is never rewritten, and tracing a habit back through it always reaches a beginning.
 - A week's weather and forecast come from the seed and the date alone, and the seed never changes.
-  No order touches the alley that has no warden.
+- Giving an order doesn't touch the second alley, which the "With no warden" figures come from. That
+  your orders stay out of it as the weeks and winters pass is only tested.
 - People meet only in a rush hour that it rained on, and in a mixed crowd exactly on a day with a
   delay. That everyone but an odd one out does meet someone is only tested.
 - Those who meet are regulars of that crowd. Borrowers, and nobody else, carry narrow umbrellas, the
@@ -77,14 +79,13 @@ Proved:
   way, which is a habit that that person really had.
 - In a wet week, only someone who was soaked in that week can end it with another tilt. When they
   change, and whom they copy, is only tested.
-- The changes that are worked out for a week's diary are of exactly those who end the week with
-  another tilt than they began it with, and give the tilt that they end it with. Their order, and
-  putting them on the page, are only tested.
+- The diary's list of changes has exactly those who end the week with another tilt than they began it
+  with, each with their new tilt. The order of the names is only tested.
 - After four dry weeks in a row, everyone is in their old way, with no confidence.
-- While you're on duty, an order is accepted exactly when you can pay for it and it makes sense. It
+- Except at a report, an order is accepted exactly when you can pay for it and it makes sense. It
   costs exactly its price, and does its one thing: a loan for two weeks, a promise for four or a hint
   for one. The prices themselves are only tested.
-- A refused order, a question or a mistake changes nothing. Telling which a line is, is only tested.
+- A refused order, a question or a mistake changes nothing.
 - There are always forty regulars, and they're forty different people.
 - Winter ends every loan and promise, and leaves everyone in their old way. Which habits become old
   ways first is only tested.
@@ -97,11 +98,11 @@ Proved:
   all that came before. It begins a try with the next unused number, unless there's nothing to undo.
 - Following a try changes no other try, begins none and undoes nothing. It plays exactly as many weeks
   as the other has finished beyond yours, up to the next report. If there are none, it changes nothing.
-- If you go back and follow the try that you left, changing nothing, you make the same moves again, and
-  so have the very game that it had after that week. Which orders are given after a change is only tested.
+- If you go back and follow the try that you left, changing nothing, each week that you follow goes
+  exactly as it did before. Once the two tries differ, which orders `follow` gives is only tested.
 - A comparison counts the collisions of exactly the weeks that both tries have finished, and has as
-  many scores as years that both have finished. It lists no later week's orders. The scores themselves,
-  and which of the earlier weeks and orders it lists, are only tested.
+  many scores as years that both have finished. It lists no later week. The scores themselves, and
+  which weeks and orders it does list, are only tested.
 
 Checked each time that a habit is recorded, with a proof that nothing gets past the check:
 - Someone who copied was really soaked, and copied the person who soaked them or one who passed dry
@@ -117,8 +118,8 @@ Only tested:
   score and the picture above it.
 - That a loan or a promise lasts for the weeks that you're told, in every week of a two-year term.
 - That a seed and the same lines give the game that they always gave, for one two-year game.
-- That a typed line gives the orders that it names or lets that many weeks pass, and that winter
-  comes to both alleys between the years.
+- That `next` lets the right number of weeks pass, and that winter comes between the years, both to
+  your alley and to the one with no warden.
 - What `tries`, `compare` and `follow` print, and that other answers read as in a fresh game. A model, in
   src/tries.tests, plays each try as a game of its own, and takes its figures from the diary and reports.
   It follows a try by typing that try's orders, a week at a time.
