@@ -228,6 +228,67 @@ test "a followed order can be refused, and the rest go ahead" {
   expect tries.moves == played(11, 1, ["next 3", "lend ada cleo dev edith bram", ""]).moves
 }
 
+test "my own hint stays on the wall when I follow, and the other try's isn't counted" {
+  var tries = played(1, 1, ["next 24", "chalk left", "next 8", "next 4", "back 12", "chalk duck"])
+  expect reply(edit tries, "follow 1").starts_with("""
+
+    Try 1's orders for week 1 of September, year 1:
+    Your DUCK stays on the wall, so "chalk left" is skipped.
+
+    Week 1 of September, year 1.
+    """)
+  expect reply(edit tries, "compare 1") == """
+    Tries 2 and 1 have both played 36 weeks.
+    Try 2: 259 collisions; scores 70%
+      Week 1 of September, year 1: chalk duck
+    Try 1: 125 collisions; scores 100%
+      Week 1 of September, year 1: chalk left
+    With no warden: 228 collisions; scores 70%
+    """
+}
+
+// Follows try 1, and returns what's said under each week's heading.
+fn answers_to_orders(edit tries: Tries) -> List<Text> {
+  reply(edit tries, "follow 1")
+    .split_text("\n\n")
+    .filter(paragraph => paragraph.trim().starts_with("Try 1's orders"))
+    .map(paragraph => paragraph.trim().lines()[1..].join(" "))
+}
+
+test "my hint keeps out all of that week's chalk, whatever is in my purse, and nothing else" {
+  var tries =
+    played(11, 1, ["next 3", "chalk left", "lend ada", "next 2", "chalk right", "chalk lift", ""])
+  for line in ["back 3", "chalk duck", "lend bram"] { _ = reply(edit tries, line) }
+  expect answers_to_orders(edit tries)[0]
+    == `Your DUCK stays on the wall, so "chalk left" is skipped. `
+      + "Ada borrows a narrow umbrella for 2 weeks. That leaves 1 coin."
+
+  for line in ["back 3", "chalk left"] { _ = reply(edit tries, line) }
+  expect answers_to_orders(edit tries) == [
+    "The wall already says LEFT. Ada borrows a narrow umbrella for 2 weeks. That leaves 2 coins.",
+    "You chalk RIGHT on the wall. It'll last the week. That leaves 3 coins. "
+      + "You chalk LIFT on the wall. It'll last the week. That leaves 0 coins.",
+  ]
+
+  for line in ["back", "chalk right"] { _ = reply(edit tries, line) }
+  expect answers_to_orders(edit tries)
+    == [`The wall already says RIGHT. Your RIGHT stays on the wall, so "chalk lift" is skipped.`]
+  expect tries.game.coins == 5
+  expect reply(edit tries, "tries") == """
+      Try 1: week 3 of April, year 1; 4 orders, 40 collisions
+      Try 2: week 3 of April, year 1; 4 orders, 40 collisions
+      Try 3: week 3 of April, year 1; 4 orders, 40 collisions
+    * Try 4: week 3 of April, year 1; 3 orders, 40 collisions
+    """
+}
+
+test "a second hint replaces the first if I typed both, or if both are followed" {
+  var tries = played(11, 1, ["next 3", "chalk right", "chalk lift", ""])
+  expect tries.game.alley.history.encounters.last()?.scene.chalk == :lift
+  for line in ["back", "follow 1"] { _ = reply(edit tries, line) }
+  expect tries.game.alley.history.encounters.last()?.scene.chalk == :lift
+}
+
 test "any try that's ahead can be followed, and none that's level or behind" {
   var tries = played(11, 1, ["next 2", "back 2", "FOLLOW 1"])
   check_nothing_to_follow(edit tries, 1)
