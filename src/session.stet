@@ -9,6 +9,7 @@ import ./plan
 import ./report
 import ./stories
 import ./tries { Tries, weeks_ahead }
+import ./warden
 import ./warden { Order }
 
 pub fn opening(game: Game) -> Page {
@@ -158,6 +159,18 @@ fn follow(edit page: Page, edit tries: Tries, number: Int) {
     plan.weeks_in(tries.moves) == finished + weeks_ahead(finished, plan.weeks_in(theirs.moves))
   } else {
     identical(tries, old tries)
+  }
+
+  // Each week is played with all that the warden had already ordered, for as long as it was to
+  // last.
+  claim before Tries.play_week(playing) {
+    if (old tries).game.stage == :tending {
+      warden.orders_stand(
+        playing.game.alley,
+        (old tries).game.alley,
+        plan.weeks_in(playing.moves) - finished,
+      )
+    }
   }
 
   // A try that has only gone back from the other makes the same moves again, and so the same game.

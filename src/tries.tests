@@ -409,12 +409,26 @@ fn ModelTry.follow(edit self, leader: ModelTry, number: Int) -> Text {
       parts.push("\nTry {number}'s orders for {@fresh.game.week.title()}:")
     }
 
-    for order in orders { parts.push(@enter(order)) }
+    own_hint = @orders[@weeks()]
+      .filter_map(order => order.strip_prefix("chalk "))
+      .last()
+      .map(tilt => "{tilt}")
+    for order in orders { parts.push(@follow_order(order, own_hint)) }
     parts.push(@wait_without_looking())
   }
 
   parts.push(@enter("look"))
   parts.join("\n")
+}
+
+// `own_hint` is the last tilt that the warden chalked this week, before following.
+fn ModelTry.follow_order(edit self, order: Str, own_hint: Text?) -> Text {
+  if own_hint is some(tilt) and order.starts_with("chalk") {
+    if order == "chalk {tilt}" { return "The wall already says {tilt.upper_ascii()}." }
+    return "Your {tilt.upper_ascii()} stays on the wall, so \"{order}\" is skipped."
+  }
+
+  @enter(order)
 }
 
 fn ModelTry.wait_without_looking(edit self) -> Text {
@@ -592,6 +606,20 @@ test "so does a try that follows others after a change, across winter and to the
     :follow(2),
     :take_up(0),
   ])
+}
+
+test "so does a try that follows two hints in a week, with any hint of its own or none" {
+  set_time_limit(120s)
+  theirs: List<Step> = [
+    :wait(:month),
+    :chalk(:left),
+    :chalk(:duck),
+    :wait(:month),
+    :chalk(:lift),
+    :wait(:week),
+  ]
+  own = each(Step.chalk(:left), Step.chalk(:duck), Step.chalk(:lift), Step.lend(:ada))
+  check_steps(11, theirs + [:back(:month), :back(:week), own, :follow(0)])
 }
 
 // What the warden does in one week, and how many weeks later the next such week comes.

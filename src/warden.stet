@@ -74,6 +74,17 @@ pub spec fn is_carried_out(order: Order, alley: Alley, earlier: Alley) -> Bool {
     }
 }
 
+// Every hint, loan and promise of this many weeks earlier is still in force, unless it has run out.
+pub spec fn orders_stand(alley: Alley, earlier: Alley, weeks: Int) -> Bool {
+  (weeks > 0 or earlier.chalk is none or alley.chalk == earlier.chalk)
+    and every seat, was in earlier.regulars {
+      now = alley.regulars[seat]
+      now.person == was.person
+        and now.narrow_weeks >= was.narrow_weeks - weeks
+        and now.early_weeks >= was.early_weeks - weeks
+    }
+}
+
 pub fn carry_out(order: Order, edit alley: Alley) {
   match order {
     :lend(person) => alley.lend(person)
