@@ -14,7 +14,8 @@ None.
 8. Whoever the diary says took to a tilt, or went back to one, ends that week with it and began that
    week with another. Nobody whose tilt differs at the week's end is left out.
 9. The weeks that I'm told a loan or a promise will last are the weeks that it lasts.
-10. A seed and the same lines give the same encounters, habits, coins and scores as they always have.
+10. A seed and the same lines give the same encounters, habits, coins and scores as they always have,
+    except where `follow` once rubbed out my chalk.
 11. In any try, every command but `back`, `try`, `tries`, `compare` and `follow` answers exactly as
     in a fresh game of this seed and term, given only that try's orders and weeks. Nothing undone
     shows in a purse, a story or a report.
@@ -22,6 +23,7 @@ None.
 13. A comparison never counts a week that only one of the two tries has finished.
 14. If I go back and follow the try that I left, changing nothing, each week that I follow goes
     exactly as it did before.
+15. `follow` never undoes an order that I've already given.
 
 ## Other rules
 - A term is three years, and `--years` chooses another. There are no saved games.
@@ -47,7 +49,7 @@ None.
   report and spring.
 - `lend` and `persuade` take several names. An unknown name refuses the whole line, while any other
   refusal skips just that person.
-- New chalk replaces the old, at the full price.
+- Chalk that I type replaces the old, at the full price.
 - The diary lists people in the order that they first changed that week. `why`, `who`, "Most copied"
   and "Your chalk" go by every change, even one that was undone within the week.
 - The verdict goes by November's score, with one exception. A year that scores 75 to 94, and ends with
@@ -68,6 +70,9 @@ None.
 - `follow N` gives, after any orders that I've given this week, those that were accepted in the same
   week of try N, in their sequence. Each is paid for or refused as if I'd typed it, and a refusal
   doesn't stop the rest. A week in which try N gave orders has a heading, even if all are refused.
+- A hint that's on the wall when I type `follow` stays for that week. Each of the other try's chalk
+  orders for that week is skipped, whatever is in my purse. It costs nothing, and doesn't count in
+  `tries` or `compare`. In a week in which I chalked nothing, its second hint replaces its first.
 - `follow N` stops after the last week that try N has finished, or at the year's report, but not for
   the big rains. At a report it first lets winter pass, unless try N has no week to follow. Then it
   changes nothing. It begins no try, and its orders and weeks are the present try's own.

@@ -50,7 +50,8 @@ The last two answers are:
 
 To see what one change does to a busy year, go back, give the new order, and type `follow 1`. Try 1's
 orders are given for you from that week on, after your own, and any that you can no longer give is
-refused as usual. To leave out one of its orders, play that week yourself, and follow from the next.
+refused as usual. A hint that you've chalked stays for its week, and try 1's chalk for that week is
+skipped. To leave out another of its orders, play that week yourself, and follow from the next.
 At a report, `follow 1` lets winter pass and goes on into the next year.
 
 A seed fixes the weather, the forecasts and the delays, but not each person's luck. An order can

@@ -31,6 +31,9 @@ pub spec fn fresh_game(seed: Seed, years: Year, moves: [Move]) -> Game? {
       == (game.week.year - 1) * 36 + game.week.number + (if game.stage == :tending { 0 } else { 1 })
   }
 
+  // The wall is bare until a week's orders begin.
+  claim if result is some(game) and moves.last() is not some(:order(_)) { game.alley.chalk is none }
+
   last = moves.last() else return known_start(seed, years)
   known_after(try fresh_game(seed, years, moves[..moves.size - 1]), last)
 }

@@ -39,7 +39,9 @@ pub fn answer(edit tries: Tries, line: Str) -> Page? {
 
   match command {
     :next(weeks) => advance(edit page, edit tries, weeks)
-    :orders(orders) => give(edit page, edit tries, orders)
+    :orders(orders) => for order in orders {
+      give(edit page, edit tries, order) catch refusal { page.say(refusal.words()) }
+    }
     :back(weeks) => go_back(edit page, edit tries, weeks)
     :take_up(number) => take_up(edit page, edit tries, number)
     :follow(number) => follow(edit page, edit tries, number)
@@ -74,37 +76,24 @@ fn explain(edit page: Page, tries: Tries, question: Question) {
   }
 }
 
-fn give(edit page: Page, edit tries: Tries, orders: [Order]) {
-  claim only_plays_on(tries, old tries)
-  claim plan.weeks_in(tries.moves) == plan.weeks_in(old tries.moves)
-
-  // Orders that a fresh game would accept here are all given, in their sequence.
-  spec planned = (old tries).moves + plan.as_moves(orders)
-  spec is_playable = plan.is_playable((old tries).game.seed, (old tries).game.last_year, planned)
-  claim if is_playable { tries.moves == planned }
-
-  for at, order in orders {
-    invariant if is_playable { tries.moves == old tries.moves + plan.as_moves(orders[..at]) }
-
-    prove if is_playable {
-      plan.is_playable(tries.game.seed, tries.game.last_year, tries.moves + [:order(order)])
-    } by {
-      plan.a_beginning_is_playable(
-        tries.game.seed,
-        tries.game.last_year,
-        planned,
-        tries.moves + [:order(order)],
-      )
-    }
-
-    tries.give(order) catch refusal {
-      page.say(refusal.words())
-      continue
-    }
-
-    outcome = order.outcome(tries.game.alley, tries.game.week)
-    page.say("{outcome} That leaves {tries.game.coins.with_noun("coin", "coins")}.")
+fn give(edit page: Page, edit tries: Tries, order: Order) {
+  claim if fails {
+    identical(tries, old tries)
+  } else {
+    tries.moves == old tries.moves + [:order(order)]
   }
+
+  claim if plan.is_playable(
+    tries.game.seed,
+    tries.game.last_year,
+    old tries.moves + [:order(order)],
+  ) {
+    succeeds
+  }
+
+  tries.give(order)
+  outcome = order.outcome(tries.game.alley, tries.game.week)
+  page.say("{outcome} That leaves {tries.game.coins.with_noun("coin", "coins")}.")
 }
 
 // Stops early for the big rains and for the year's end, so that neither is missed.
@@ -202,6 +191,9 @@ fn follow(edit page: Page, edit tries: Tries, number: Int) {
   for at, orders in weeks {
     invariant plan.weeks_in(tries.moves) == finished + at
     invariant if is_unchanged { plan.is_earlier_start(tries.moves, followed) }
+    invariant if (old tries).game.stage == :tending {
+      warden.orders_stand(tries.game.alley, (old tries).game.alley, at)
+    }
 
     // With nothing changed, these orders were accepted in this very game, so none is refused.
     spec planned = tries.moves + plan.as_moves(orders)
@@ -218,12 +210,52 @@ fn follow(edit page: Page, edit tries: Tries, number: Int) {
       page.say("Try {number}'s orders for {tries.game.week.title()}:")
     }
 
-    give(edit page, edit tries, orders)
+    follow_orders(edit page, edit tries, orders)
     log = tries.play_week()
     diary.week(edit page, tries.game.alley, log)
   }
 
   show_state(edit page, tries.game)
+}
+
+// Gives another try's orders for this week, but keeps a hint that's already on the wall.
+fn follow_orders(edit page: Page, edit tries: Tries, orders: [Order]) {
+  claim only_plays_on(tries, old tries)
+  claim plan.weeks_in(tries.moves) == plan.weeks_in(old tries.moves)
+  claim warden.orders_stand(tries.game.alley, (old tries).game.alley, 0)
+
+  // If the wall is bare, orders that a fresh game would accept here are all given, in sequence.
+  spec planned = (old tries).moves + plan.as_moves(orders)
+  spec all_fit = (old tries).game.alley.chalk is none
+    and plan.is_playable((old tries).game.seed, (old tries).game.last_year, planned)
+  claim if all_fit { tries.moves == planned }
+
+  own_hint = tries.game.alley.chalk
+  for at, order in orders {
+    invariant warden.orders_stand(tries.game.alley, (old tries).game.alley, 0)
+    invariant if all_fit { tries.moves == old tries.moves + plan.as_moves(orders[..at]) }
+
+    prove if all_fit {
+      plan.is_playable(tries.game.seed, tries.game.last_year, tries.moves + [:order(order)])
+    } by {
+      plan.a_beginning_is_playable(
+        tries.game.seed,
+        tries.game.last_year,
+        planned,
+        tries.moves + [:order(order)],
+      )
+    }
+
+    // The same hint needn't be skipped, since it's refused.
+    if own_hint is some(ours) and order is :chalk(theirs) and theirs != ours {
+      page.say(
+        "Your {ours.name.upper_ascii()} stays on the wall, so \"{order.words()}\" is skipped."
+      )
+      continue
+    }
+
+    give(edit page, edit tries, order) catch refusal { page.say(refusal.words()) }
+  }
 }
 
 // It's the same try with nothing undone, and no other has begun or changed.
