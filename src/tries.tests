@@ -220,7 +220,7 @@ test "a followed order can be refused, and the rest go ahead" {
 
     Try 1's orders for week 4 of March, year 1:
     Ada already has a narrow umbrella.
-    That costs 3 coins, which is more than you have.
+    You can't afford "chalk left", which costs 3 coins.
     Bram borrows a narrow umbrella for 2 weeks. That leaves 1 coin.
 
     Week 4 of March, year 1.
@@ -259,9 +259,12 @@ test "my hint keeps out all of that week's chalk, whatever is in my purse, and n
   var tries =
     played(11, 1, ["next 3", "chalk left", "lend ada", "next 2", "chalk right", "chalk lift", ""])
   for line in ["back 3", "chalk duck", "lend bram"] { _ = reply(edit tries, line) }
-  expect answers_to_orders(edit tries)[0]
-    == `Your DUCK stays on the wall, so "chalk left" is skipped. `
-      + "Ada borrows a narrow umbrella for 2 weeks. That leaves 1 coin."
+  expect answers_to_orders(edit tries) == [
+    `Your DUCK stays on the wall, so "chalk left" is skipped. `
+      + "Ada borrows a narrow umbrella for 2 weeks. That leaves 1 coin.",
+    "You chalk RIGHT on the wall. It'll last the week. That leaves 2 coins. "
+      + `You can't afford "chalk lift", which costs 3 coins.`,
+  ]
 
   for line in ["back 3", "chalk left"] { _ = reply(edit tries, line) }
   expect answers_to_orders(edit tries) == [
@@ -287,6 +290,21 @@ test "a second hint replaces the first if I typed both, or if both are followed"
   expect tries.game.alley.history.encounters.last()?.scene.chalk == :lift
   for line in ["back", "follow 1"] { _ = reply(edit tries, line) }
   expect tries.game.alley.history.encounters.last()?.scene.chalk == :lift
+}
+
+test "a followed order that I can't afford is named, and one that I type isn't" {
+  var tries = played(1, 3, ["lend ada", "next", "back", "lend bram cleo"])
+  expect reply(edit tries, "lend dev") == "That costs 1 coin, which is more than you have."
+  expect answers_to_orders(edit tries) == [`You can't afford "lend Ada", which costs 1 coin.`]
+}
+
+test "each kind of order is named with its price, and other refusals are as usual" {
+  var tries = played(11, 1, ["next 3", "persuade vera", "lend ada", "chalk left", "next", "back"])
+  _ = reply(edit tries, "lend ada bram cleo dev edith")
+  expect answers_to_orders(edit tries) == [
+    `You can't afford "persuade Vera", which costs 2 coins. Ada already has a narrow umbrella. `
+      + `You can't afford "chalk left", which costs 3 coins.`,
+  ]
 }
 
 test "any try that's ahead can be followed, and none that's level or behind" {
