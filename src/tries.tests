@@ -446,7 +446,15 @@ fn ModelTry.follow_order(edit self, order: Str, own_hint: Text?) -> Text {
     return "Your {tilt.upper_ascii()} stays on the wall, so \"{order}\" is skipped."
   }
 
-  @enter(order)
+  said = @enter(order)
+  if not said.starts_with("That costs") { return said }
+  price = match order.cut(' ').0 {
+    "lend" => "1 coin"
+    "persuade" => "2 coins"
+    else => "3 coins"
+  }
+
+  "You can't afford \"{order}\", which costs {price}."
 }
 
 fn ModelTry.wait_without_looking(edit self) -> Text {
@@ -666,6 +674,53 @@ test "going back and following, with no change, plays each week as it went befor
   for line in ["back {undone}", "follow 1", "follow 1"] { _ = reply(edit tries, line) }
   expect tries.game == before.game and tries.moves == before.moves
   expect tries.kept.get(1) == before.present_try()
+}
+
+// How often the text tells of leaving out this order, in words that could be about no other.
+fn times_left_out(order: Order, text: Str) -> Int {
+  reasons: List<Text> = match order {
+    :lend(person) => ["{person.title()} already has a narrow umbrella"]
+    :persuade(person) => [
+      "{person.title()} already takes the early",
+      "{person.title()} isn't confident",
+    ]
+    :chalk(tilt) => ["already says {tilt.name.upper_ascii()}"]
+  }
+
+  text.count("\"{order.words()}\"") + reasons.sum(reason => text.count(reason))
+}
+
+// There are few of these, so that two tries often give the same order, or can't pay for both's.
+table Rival | line: Str {
+  loan      | "lend ada"
+  loans     | "lend bram vera"
+  promise   | "persuade vera"
+  promises  | "persuade cyril hana"
+  left      | "chalk left"
+  duck      | "chalk duck"
+}
+
+type Rivals = List<Rival> where it.size <= 4
+
+test "the answer to following tells of just those orders that were left out" (
+  seed: Seed,
+  gap: Gap,
+  theirs: Rivals,
+  ours: Rivals,
+) {
+  var tries = played(seed, 1, ["next {gap}"])
+  for it in theirs { _ = reply(edit tries, it.line) }
+  _ = reply(edit tries, "")
+  offered = plan.finished_weeks(tries.moves)[gap]
+
+  _ = reply(edit tries, "back")
+  for it in ours { _ = reply(edit tries, it.line) }
+  own_moves = tries.moves.size
+  said = answers_to_orders(edit tries).join(" ")
+  for order in offered {
+    given = tries.moves[own_moves..].count(move => move == :order(order))
+    expect times_left_out(order, said) == offered.count(it => it == order) - given
+  }
 }
 
 test "a year's score is compared once both tries have finished it" {
