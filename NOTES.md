@@ -23,7 +23,8 @@ None.
 13. A comparison never counts a week that only one of the two tries has finished.
 14. If I go back and follow the try that I left, changing nothing, each week that I follow goes
     exactly as it did before.
-15. `follow` never undoes an order that I've already given.
+15. `follow` never undoes an order that I've already given, and I can tell from its answer which of
+    the other try's orders were left out.
 
 ## Other rules
 - A term is three years, and `--years` chooses another. There are no saved games.
@@ -69,7 +70,8 @@ None.
   score for each year that both have finished.
 - `follow N` gives, after any orders that I've given this week, those that were accepted in the same
   week of try N, in their sequence. Each is paid for or refused as if I'd typed it, and a refusal
-  doesn't stop the rest. A week in which try N gave orders has a heading, even if all are refused.
+  doesn't stop the rest. But one that I can't afford is named, as `compare` words it, with its price.
+  A week in which try N gave orders has a heading, even if all are refused or skipped.
 - A hint that's on the wall when I type `follow` stays for that week. Each of the other try's chalk
   orders for that week is skipped, whatever is in my purse. It costs nothing, and doesn't count in
   `tries` or `compare`. In a week in which I chalked nothing, its second hint replaces its first.

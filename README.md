@@ -49,8 +49,8 @@ The last two answers are:
     With no warden: 228 collisions; scores 70%
 
 To see what one change does to a busy year, go back, give the new order, and type `follow 1`. Try 1's
-orders are given for you from that week on, after your own, and any that you can no longer give is
-refused as usual. A hint that you've chalked stays for its week, and try 1's chalk for that week is
+orders are given for you from that week on, after your own, and you're told of any that you can no
+longer give. A hint that you've chalked stays for its week, and try 1's chalk for that week is
 skipped. To leave out another of its orders, play that week yourself, and follow from the next.
 At a report, `follow 1` lets winter pass and goes on into the next year.
 

@@ -254,7 +254,7 @@ fn follow_orders(edit page: Page, edit tries: Tries, orders: [Order]) {
       continue
     }
 
-    give(edit page, edit tries, order) catch refusal { page.say(refusal.words()) }
+    give(edit page, edit tries, order) catch refusal { page.say(refusal.words_for_followed(order)) }
   }
 }
 

@@ -106,6 +106,12 @@ pub fn Refusal.words(self) -> Text {
   }
 }
 
+// The warden didn't type this order, so the answer has to tell which it was.
+pub fn Refusal.words_for_followed(self, order: Order) -> Text {
+  :too_dear(coins) = self else return @words()
+  "You can't afford \"{order.words()}\", which costs {coins.with_noun("coin", "coins")}."
+}
+
 pub fn Order.words(self) -> Text {
   match self {
     :lend(person) => "lend {person.title()}"
