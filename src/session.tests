@@ -330,6 +330,28 @@ test "an alley that came to agree during November isn't called two schools of th
   expect idle_verdict(2) == "A month of locked spokes. The dry cleaner sends you a ham."
 }
 
+test "a split alley isn't called a custom, though its year may be good" {
+  split = "Most passings were dry, but the alley is still split. That is no custom yet."
+
+  // Both end with twenty tilting left and twenty right.
+  expect idle_verdict(each(2197, 116)) == split
+
+  var tries = Tries.new(2197, 1)
+  _ = reply(edit tries, "next 40")
+  expect reply(edit tries, "next 4").contains("You had 1 good year out of 1")
+}
+
+test "it takes 30 people to make very nearly a custom" {
+  var tries = Tries.new(870, 1)
+  for line in ["next 40", "next 3", "chalk left"] { _ = reply(edit tries, line) }
+  split = one_line(reply(edit tries, "next"))
+  expect split.contains("You leave 29 of the 40") and split.contains("That is no custom yet.")
+
+  for line in ["back", "chalk right"] { _ = reply(edit tries, line) }
+  nearly = one_line(reply(edit tries, "next"))
+  expect nearly.contains("You leave 30 of the 40") and nearly.contains("Very nearly a custom")
+}
+
 test "an order that winter will cut short is announced for the weeks that it has" {
   var tries = Tries.new(2, 1), answers = List<Text>()
   _ = reply(edit tries, "next 40")
