@@ -41,14 +41,37 @@ pub fn score(alley: Alley, year: Year) -> Int { in_month(alley, year, :november)
 // A score this high makes a good year.
 pub const good_score = 95
 
+table Verdict | words: Str {
+  spotless    | "Not one wet collar. People bring their children to watch."
+  custom      | "The alley moves like one animal. That is a custom."
+  late_custom | "They found their custom in the end, but too late to keep November dry."
+  near_custom | "Very nearly a custom, with some dripping at the edges."
+  two_schools | "Two schools of thought, and both of them damp."
+  soaked      | "A month of locked spokes. The dry cleaner sends you a ham."
+}
+
 // `commonest` is the tilt that most people end November with, and `following` is how many do.
-table verdict(score: Int, commonest: Tilt, following: Int) -> Str {
-  100             | _               | _       => "Not one wet collar. People bring their children to watch."
-  good_score..=99 | _               | _       => "The alley moves like one animal. That is a custom."
-  75..=94         | :left or :right | 36..=40 => "They found their custom in the end, but too late to keep November dry."
-  85..=94         | _               | _       => "Very nearly a custom, with some dripping at the edges."
-  75..=84         | _               | _       => "Two schools of thought, and both of them damp."
-  _               | _               | _       => "A month of locked spokes. The dry cleaner sends you a ham."
+table verdict(score: Int, commonest: Tilt, following: Int) -> Verdict {
+  100             | _               | _       => :spotless
+  good_score..=99 | _               | _       => :custom
+  75..=94         | :left or :right | 36..=40 => :late_custom
+  85..=94         | _               | _       => :near_custom
+  75..=84         | _               | _       => :two_schools
+  _               | _               | _       => :soaked
+}
+
+fn verdict_on(alley: Alley, year: Year) -> Verdict {
+  claim if is_split(alley) { result is not :custom | :late_custom | :near_custom }
+
+  tilt = alley.commonest_tilt()
+  verdict(score(alley, year), tilt, alley.following(tilt))
+}
+
+// No tilt has 30 people.
+spec fn is_split(alley: Alley) -> Bool {
+  every tilt: Tilt {
+    alley.regulars.count(regular => alley.history.present_tilt(regular.person) == tilt) < 30
+  }
 }
 
 pub fn year_end(edit page: Page, game: Game) {
@@ -64,8 +87,7 @@ pub fn year_end(edit page: Page, game: Game) {
     "In the big rains, {score(game.alley, year)}% of passings were dry, and {good_score}% makes a good year. "
       + "With no warden, in the same weather, it would have been {score(game.untended, year)}%."
   )
-  tilt = game.alley.commonest_tilt()
-  page.say(verdict(score(game.alley, year), tilt, game.alley.following(tilt)))
+  page.say(verdict_on(game.alley, year).words)
   if game.stage == :retired { farewell(edit page, game) }
 }
 

@@ -21,8 +21,8 @@ test "an award goes by the count, and not by who was mentioned first" {
   expect page.lines == ["A Joss, the weather clerk, 3 times"]
 }
 
-test "a divided alley's verdict changes at 100, 95, 85 and 75" {
-  verdicts = List.filled_by(101, score => verdict(score, :left, 20))
+test "with 30 on one side, the verdict changes at 100, 95, 85 and 75" {
+  verdicts = List.filled_by(101, score => verdict(score, :left, 30).words)
   changes =
     List.filled_by(100, below => below + 1).filter(score => verdicts[score] != verdicts[score - 1])
   expect changes == [75, 85, 95, 100]
@@ -101,8 +101,11 @@ fn expected_honours(year: Ledger) -> Text {
 // The verdict that goes with a score and with the crowds' letters, as a player sees them.
 fn expected_verdict(score: Int, letters: Str) -> Text {
   has_one_side = ["l", "r"].any(side => letters.lower_ascii().count(side) >= 36)
+  is_split = ["l", "r", "u", "d"].all(tilt => letters.lower_ascii().count(tilt) < 30)
   match score {
     100 => "Not one wet collar. People bring their children to watch."
+    85..=99 if is_split =>
+      "Most passings were dry, but the alley is still split. That is no custom yet."
     95..=99 => "The alley moves like one animal. That is a custom."
     75..=94 if has_one_side =>
       "They found their custom in the end, but too late to keep November dry."
@@ -112,11 +115,12 @@ fn expected_verdict(score: Int, letters: Str) -> Text {
   }
 }
 
-test "every score gets its verdict, however many share a tilt, and lifting and ducking don't count" {
+test "every score gets its verdict, whichever tilt is commonest and however many share it" {
   for (tilt, letter) in [(Tilt.left, "l"), (:right, "r"), (:lift, "u"), (:duck, "d")] {
     for following in 10..=40 {
       for score in 0..=100 {
-        expect verdict(score, tilt, following) == expected_verdict(score, letter.repeat(following))
+        expect verdict(score, tilt, following).words
+          == expected_verdict(score, letter.repeat(following))
       }
     }
   }
