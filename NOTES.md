@@ -25,6 +25,7 @@ None.
     exactly as it did before.
 15. `follow` never undoes an order that I've already given, and I can tell from its answer which of
     the other try's orders were left out.
+16. An alley in which no tilt has 30 people is never told that it has a custom, or very nearly one.
 
 ## Other rules
 - A term is three years, and `--years` chooses another. There are no saved games.
@@ -53,8 +54,9 @@ None.
 - Chalk that I type replaces the old, at the full price.
 - The diary lists people in the order that they first changed that week. `why`, `who`, "Most copied"
   and "Your chalk" go by every change, even one that was undone within the week.
-- The verdict goes by November's score, with one exception. A year that scores 75 to 94, and ends with
-  at least 36 tilting left or at least 36 tilting right, "found their custom in the end".
+- The verdict goes by November's score, with two exceptions. A year that scores 75 to 94, and ends with
+  at least 36 tilting left or at least 36 tilting right, "found their custom in the end". One that scores
+  85 to 99, and ends with none of the four tilts held by 30 people, is "no custom yet", even if it's good.
 - A loan or a promise that winter will cut short is announced for the weeks that it has, counting this
   one, and "until winter", even in the term's last year. It costs the full price. `help` always gives
   the full lengths.

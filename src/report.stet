@@ -43,6 +43,7 @@ pub const good_score = 95
 
 table Verdict | words: Str {
   spotless    | "Not one wet collar. People bring their children to watch."
+  still_split | "Most passings were dry, but the alley is still split. That is no custom yet."
   custom      | "The alley moves like one animal. That is a custom."
   late_custom | "They found their custom in the end, but too late to keep November dry."
   near_custom | "Very nearly a custom, with some dripping at the edges."
@@ -53,6 +54,7 @@ table Verdict | words: Str {
 // `commonest` is the tilt that most people end November with, and `following` is how many do.
 table verdict(score: Int, commonest: Tilt, following: Int) -> Verdict {
   100             | _               | _       => :spotless
+  85..=99         | _               | 0..=29  => :still_split
   good_score..=99 | _               | _       => :custom
   75..=94         | :left or :right | 36..=40 => :late_custom
   85..=94         | _               | _       => :near_custom
@@ -62,6 +64,7 @@ table verdict(score: Int, commonest: Tilt, following: Int) -> Verdict {
 
 fn verdict_on(alley: Alley, year: Year) -> Verdict {
   claim if is_split(alley) { result is not :custom | :late_custom | :near_custom }
+  claim (result == :still_split) == (is_split(alley) and 85 <= score(alley, year) <= 99)
 
   tilt = alley.commonest_tilt()
   verdict(score(alley, year), tilt, alley.following(tilt))
