@@ -1,3 +1,4 @@
+import ./calendar { Year }
 import ./cast { Person }
 import ./dice { Seed }
 import ./history { Encounter, History }
@@ -350,6 +351,29 @@ test "it takes 30 people to make very nearly a custom" {
   for line in ["back", "chalk right"] { _ = reply(edit tries, line) }
   nearly = one_line(reply(edit tries, "next"))
   expect nearly.contains("You leave 30 of the 40") and nearly.contains("Very nearly a custom")
+}
+
+// Plays these lines, and then to the end of the year, which has to be the term's last.
+fn farewell_after(seed: Seed, years: Year, lines: [Str]) -> Text {
+  var tries = Tries.new(seed, years)
+  for line in lines + ["next 40"] { _ = reply(edit tries, line) }
+  between(one_line(reply(edit tries, "next 4")), "= You had ", " Your term is over.")
+}
+
+test "a warden who saved the year gets the credit, with no fewer collisions" {
+  expect farewell_after(772, 1, ["next 17", "chalk duck", "next 7", "chalk left"])
+    == "1 good year out of 1, and 242 collisions, against 242 with no warden. "
+      + "You leave 40 of the 40 tilting right. "
+      + "Nobody remembers that there was a warden. They say it has always been done this way."
+}
+
+test "so does one who saved a year of a longer term, even with more collisions" {
+  first: List<Str> = ["next", "chalk duck", "next 16", "chalk duck", "next 7", "chalk left"]
+  second: List<Str> = ["chalk duck", "next 14", "chalk duck"]
+  expect farewell_after(772, 2, first + ["next 40", "next 4", ""] + second)
+    == "2 good years out of 2, and 332 collisions, against 305 with no warden. "
+      + "You leave 40 of the 40 tilting right. "
+      + "Nobody remembers that there was a warden. They say it has always been done this way."
 }
 
 test "an order that winter will cut short is announced for the weeks that it has" {
