@@ -156,28 +156,50 @@ table times(count: Int) -> Text {
   else => "{count} times"
 }
 
+// How an alley fared, with a score for each year.
+data Term { scores: List<Int>, collisions: Int }
+
+fn term_of(alley: Alley, years: Year) -> Term {
+  Term {
+    scores: List.filled_by(years, past => score(alley, past + 1)),
+    collisions: tally(alley.history.encounters).collisions,
+  }
+}
+
+fn Term.good_years(self) -> Int { @scores.count(it => it >= good_score) }
+
+table Ending | words: Str {
+  tradition  | "Nobody remembers that there was a warden. They say it has always been done this way."
+  needless   | "The parish is delighted, though it does wonder what you were for."
+  keepsake   | "The parish gives you an umbrella with your name on it, nearly spelled right."
+  builder    | "The parish thanks you, and asks a builder about widening the alley."
+}
+
+fn ending(tended: Term, untended: Term) -> Ending {
+  require tended.scores.size == untended.scores.size
+
+  // A warden who turned a bad year into a good one is never asked what they were for.
+  spec saved_a_year = any past, ours in tended.scores { untended.scores[past] < 95 <= ours }
+  claim if saved_a_year { result != :needless }
+
+  if tended.good_years() < tended.scores.size {
+    return if tended.good_years() > 0 { :keepsake } else { :builder }
+  }
+
+  if tended.collisions < untended.collisions { :tradition } else { :needless }
+}
+
 fn farewell(edit page: Page, game: Game) {
   years = game.last_year
-  good_years =
-    List.filled_by(years, past => score(game.alley, past + 1)).count(it => it >= good_score)
-  tended = tally(game.alley.history.encounters).collisions
-  untended = tally(game.untended.history.encounters).collisions
+  tended = term_of(game.alley, years)
+  untended = term_of(game.untended, years)
   tilt = game.alley.commonest_tilt()
   page.heading("The end of your term")
   page.say(
-    "You had {good_years.with_noun("good year", "good years")} out of {years}, and "
-      + "{tended.with_commas()} collisions, against {untended.with_commas()} with no warden. "
+    "You had {tended.good_years().with_noun("good year", "good years")} out of {years}, and "
+      + "{tended.collisions.with_commas()} collisions, "
+      + "against {untended.collisions.with_commas()} with no warden. "
       + "You leave {game.alley.following(tilt)} of the {regular_count} {tilt.doing}."
   )
-  page.say(
-    if good_years == years and tended < untended {
-      "Nobody remembers that there was a warden. They say it has always been done this way."
-    } else if good_years == years {
-      "The parish is delighted, though it does wonder what you were for."
-    } else if good_years > 0 {
-      "The parish gives you an umbrella with your name on it, nearly spelled right."
-    } else {
-      "The parish thanks you, and asks a builder about widening the alley."
-    }
-  )
+  page.say(ending(tended, untended).words)
 }

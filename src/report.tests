@@ -160,7 +160,8 @@ fn check_farewell(game: Game, trials: [Trial]) -> Text {
   tilts = game.alley.regulars.map(regular => game.alley.history.tilt_of(regular.person))
   most = Tilt.all.map(tilt => tilts.count(it => it == tilt)).max() else panic("there are tilts")
   parting = match trials.size - good_years {
-    0 if tended < untended => "Nobody remembers that there was a warden."
+    0 if tended < untended or trials.any(trial => trial.idle.score() < 95) =>
+      "Nobody remembers that there was a warden."
     0 => "The parish is delighted"
     _ if good_years > 0 => "The parish gives you an umbrella"
     else => "The parish thanks you"
