@@ -26,6 +26,7 @@ None.
 15. `follow` never undoes an order that I've already given, and I can tell from its answer which of
     the other try's orders were left out.
 16. An alley in which no tilt has 30 people is never told that it has a custom, or very nearly one.
+17. A warden who turned a bad year into a good one is never asked what they were for.
 
 ## Other rules
 - A term is three years, and `--years` chooses another. There are no saved games.

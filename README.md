@@ -31,6 +31,15 @@ A year is good if 95% of November's passings are dry. Its report shows what the 
 have done with no warden. A dry month undoes your work, but it also leaves everyone easy to sway,
 so keep some coins for the first rain after it. Each spring brings ten strangers who tilt the other way.
 
+Your term has one of four endings:
+
+| Ending | What earns it |
+|-|-|
+| "Nobody remembers that there was a warden." | Every year was good, and either one of them wouldn't have been with no warden, or you had fewer collisions over the term than with no warden. |
+| "The parish is delighted, though it does wonder what you were for." | Every year was good, but neither of those is so. |
+| "The parish gives you an umbrella with your name on it, nearly spelled right." | Some years were good, but not all. |
+| "The parish thanks you, and asks a builder about widening the alley." | No year was good. |
+
 The same seed and the same lines give the same game, so you can try an experiment. Let a year go
 by, go back to September, chalk one hint, and compare the two tries:
 

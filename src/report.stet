@@ -182,11 +182,19 @@ fn ending(tended: Term, untended: Term) -> Ending {
   spec saved_a_year = any past, ours in tended.scores { untended.scores[past] < 95 <= ours }
   claim if saved_a_year { result != :needless }
 
+  // Each ending is given exactly when it's earned.
+  spec all_good = every ours in tended.scores { ours >= 95 }
+  claim (result is :tradition | :needless) == all_good
+  claim (result == :tradition)
+    == (all_good and (saved_a_year or tended.collisions < untended.collisions))
+  claim (result == :keepsake) == (not all_good and any ours in tended.scores { ours >= 95 })
+
   if tended.good_years() < tended.scores.size {
     return if tended.good_years() > 0 { :keepsake } else { :builder }
   }
 
-  if tended.collisions < untended.collisions { :tradition } else { :needless }
+  helped = tended.good_years() > untended.good_years() or tended.collisions < untended.collisions
+  if helped { :tradition } else { :needless }
 }
 
 fn farewell(edit page: Page, game: Game) {
