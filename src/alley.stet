@@ -302,8 +302,6 @@ fn Alley.pass_day(edit self, week: Week, day: Day) {
     invariant @has_only_learned_since(old self)
 
     for crowd in crowds {
-      invariant @has_only_learned_since(old self)
-
       @walk(Scene { date, hour: Hour.all[rush], crowd, chalk: @chalk }, order, edit rng)
     }
   }

@@ -94,6 +94,7 @@ pub fn rewound(moves: [Move], weeks: Int) -> [Move] {
 
   var end = moves.size, undone = 0
   while end > 0 {
+    // Each week is either kept or counted as undone.
     invariant undone <= weeks and weeks_in(moves[..end]) + undone == weeks_in(moves)
 
     match moves[end - 1] {
