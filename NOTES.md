@@ -1,7 +1,10 @@
 # Notes
 
 ## Open questions
-None.
+- Should a split alley get the ending "They say it has always been done this way"? With
+  `--seed 2197 --years 1`, type `lend sam`, `next 40` and `next 4`. It comes just after "That is no
+  custom yet". It stays for now, since the year was good and had fewer collisions than with no warden,
+  and the ending names no custom.
 
 ## Rules that must always hold
 1. Two people pass dry exactly when their umbrellas fit, given their heights and tilts.

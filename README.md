@@ -108,11 +108,18 @@ Proved:
   all that came before. It begins a try with the next unused number, unless there's nothing to undo.
 - Following a try changes no other try, begins none and undoes nothing. It plays exactly as many weeks
   as the other has finished beyond yours, up to the next report. If there are none, it changes nothing.
+- A hint, a loan or a promise that's in force when you follow a try is still in force in each followed
+  week that it was meant to last for.
 - If you go back and follow the try that you left, changing nothing, each week that you follow goes
   exactly as it did before. Once the two tries differ, which orders `follow` gives is only tested.
 - A comparison counts the collisions of exactly the weeks that both tries have finished, and has as
   many scores as years that both have finished. It lists no later week. The scores themselves, and
   which weeks and orders it does list, are only tested.
+- The report's verdict never calls an alley in which no tilt has 30 people a custom, or very nearly
+  one. It says "no custom yet" exactly when such an alley scores 85 to 99. The score is only tested.
+- Given each year's score and the term's collisions, with you and with no warden, each ending is
+  given exactly when the table above says. So a warden who turned a bad year into a good one is never
+  asked what they were for. Working out those figures is only tested.
 
 Checked each time that a habit is recorded, with a proof that nothing gets past the check:
 - Someone who copied was really soaked, and copied the person who soaked them or one who passed dry
@@ -132,7 +139,8 @@ Only tested:
   your alley and to the one with no warden.
 - What `tries`, `compare` and `follow` print, and that other answers read as in a fresh game. A model, in
   src/tries.tests, plays each try as a game of its own, and takes its figures from the diary and reports.
-  It follows a try by typing that try's orders, a week at a time.
+  It follows a try by typing that try's orders, a week at a time, except for chalk that yours keeps out.
+- That the answer to `follow` tells of just those orders that were left out, and that they cost nothing.
 - The allowance, how often it rains and the forecast is right, and that each kind of order helps.
 
 Most of the spacing of the pages, and the lengths of the report's bars, aren't checked. That lines fit in

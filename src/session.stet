@@ -150,8 +150,7 @@ fn follow(edit page: Page, edit tries: Tries, number: Int) {
     identical(tries, old tries)
   }
 
-  // Each week is played with all that the warden had already ordered, for as long as it was to
-  // last.
+  // What the warden had already ordered is in force in each week that it was meant to last for.
   claim before Tries.play_week(playing) {
     if (old tries).game.stage == :tending {
       warden.orders_stand(
