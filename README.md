@@ -10,7 +10,11 @@ Coax them into one custom before the big rains of November.
     tmp/main --seed 1 --years 1
 
 ## Playing
+Your term is three years, unless `--years` chooses another, and there are no saved games. A year runs
+from March to November, and winter is skipped.
+
 Each week you see both crowds and a doubtful forecast. You get 2 coins a week, and can save up to 6.
+The first three commands below are orders, and the rest are free.
 
 | Type | Coins | What it does |
 |-|-|-|
@@ -31,7 +35,7 @@ A year is good if 95% of November's passings are dry. Its report shows what the 
 have done with no warden. A dry month undoes your work, but it also leaves everyone easy to sway,
 so keep some coins for the first rain after it. Each spring brings ten strangers who tilt the other way.
 
-Your term has one of four endings:
+Your term has one of four endings. An alley that's still split gets whichever it earns, like any other.
 
 | Ending | What earns it |
 |-|-|
