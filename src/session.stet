@@ -245,11 +245,8 @@ fn follow_orders(edit page: Page, edit tries: Tries, orders: [Order]) {
       )
     }
 
-    // The same hint needn't be skipped, since it's refused.
-    if own_hint is some(ours) and order is :chalk(theirs) and theirs != ours {
-      page.say(
-        "Your {ours.name.upper_ascii()} stays on the wall, so \"{order.words()}\" is skipped."
-      )
+    if warden.refusal_to_keep(own_hint, order) is some(refusal) {
+      page.say(refusal.words())
       continue
     }
 

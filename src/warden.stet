@@ -30,6 +30,7 @@ pub type Refusal =
   | already_chalked(Tilt)
   | already_early(Person)
   | not_confident(Person)
+  | own_hint_stays(ours: Tilt, theirs: Tilt)
 
 spec fn is_possible(order: Order, alley: Alley) -> Bool {
   match order {
@@ -58,6 +59,17 @@ pub fn refusal(order: Order, alley: Alley, coins: Coins) -> Refusal? {
   }
 
   if price(order) > coins { :too_dear(price(order)) } else { none }
+}
+
+// Another try's chalk never replaces a hint that the warden chalked before following it, whatever
+// is in the purse. The same hint needs no rule here, since `refusal` says that the wall already has
+// it.
+pub fn refusal_to_keep(own_hint: Tilt?, order: Order) -> Refusal? {
+  if own_hint is some(ours) and order is :chalk(theirs) and theirs != ours {
+    return :own_hint_stays(ours, theirs)
+  }
+
+  none
 }
 
 // The order has been carried out, on its own person and nobody else, and has changed no habit.
@@ -103,6 +115,7 @@ pub fn Refusal.words(self) -> Text {
     :already_chalked(tilt) => "The wall already says {tilt.name.upper_ascii()}."
     :already_early(person) => "{person.title()} already takes the early train."
     :not_confident(person) => "{person.title()} isn't confident enough to face a different crowd."
+    :own_hint_stays(ours, theirs) => "Your {ours.name.upper_ascii()} stays on the wall, so \"{Order.chalk(theirs).words()}\" is skipped."
   }
 }
 
