@@ -8,9 +8,8 @@ import ./page { Page }
 import ./plan
 import ./report
 import ./stories
-import ./tries { Tries, weeks_ahead }
+import ./tries { Tries, only_plays_on, weeks_ahead }
 import ./warden
-import ./warden { Order }
 
 pub fn opening(game: Game) -> Page {
   var page = Page.new()
@@ -39,8 +38,8 @@ pub fn answer(edit tries: Tries, line: Str) -> Page? {
 
   match command {
     :next(weeks) => advance(edit page, edit tries, weeks)
-    :orders(orders) => for order in orders {
-      give(edit page, edit tries, order) catch refusal { page.say(refusal.words()) }
+    :orders(orders) => for receipt in tries.give_all(orders) {
+      page.say(receipt.words(tries.game.alley, tries.game.week))
     }
     :back(weeks) => go_back(edit page, edit tries, weeks)
     :take_up(number) => take_up(edit page, edit tries, number)
@@ -74,26 +73,6 @@ fn explain(edit page: Page, tries: Tries, question: Question) {
     }
     :help => for row in commands.help().lines() { page.line(row) }
   }
-}
-
-fn give(edit page: Page, edit tries: Tries, order: Order) {
-  claim if fails {
-    identical(tries, old tries)
-  } else {
-    tries.moves == old tries.moves + [:order(order)]
-  }
-
-  claim if plan.is_playable(
-    tries.game.seed,
-    tries.game.last_year,
-    old tries.moves + [:order(order)],
-  ) {
-    succeeds
-  }
-
-  tries.give(order)
-  outcome = order.outcome(tries.game.alley, tries.game.week)
-  page.say("{outcome} That leaves {tries.game.coins.with_noun("coin", "coins")}.")
 }
 
 // Stops early for the big rains and for the year's end, so that neither is missed.
@@ -209,58 +188,15 @@ fn follow(edit page: Page, edit tries: Tries, number: Int) {
       page.say("Try {number}'s orders for {tries.game.week.title()}:")
     }
 
-    follow_orders(edit page, edit tries, orders)
+    for receipt in tries.give_all(orders, own_hint: tries.game.alley.chalk) {
+      page.say(receipt.words_for_followed(tries.game.alley, tries.game.week))
+    }
+
     log = tries.play_week()
     diary.week(edit page, tries.game.alley, log)
   }
 
   show_state(edit page, tries.game)
-}
-
-// Gives another try's orders for this week, but keeps a hint that's already on the wall.
-fn follow_orders(edit page: Page, edit tries: Tries, orders: [Order]) {
-  claim only_plays_on(tries, old tries)
-  claim plan.weeks_in(tries.moves) == plan.weeks_in(old tries.moves)
-  claim warden.orders_stand(tries.game.alley, (old tries).game.alley, 0)
-
-  // If the wall is bare, orders that a fresh game would accept here are all given, in sequence.
-  spec planned = (old tries).moves + plan.as_moves(orders)
-  spec all_fit = (old tries).game.alley.chalk is none
-    and plan.is_playable((old tries).game.seed, (old tries).game.last_year, planned)
-  claim if all_fit { tries.moves == planned }
-
-  own_hint = tries.game.alley.chalk
-  for at, order in orders {
-    invariant warden.orders_stand(tries.game.alley, (old tries).game.alley, 0)
-    invariant if all_fit { tries.moves == old tries.moves + plan.as_moves(orders[..at]) }
-
-    prove if all_fit {
-      plan.is_playable(tries.game.seed, tries.game.last_year, tries.moves + [:order(order)])
-    } by {
-      plan.a_beginning_is_playable(
-        tries.game.seed,
-        tries.game.last_year,
-        planned,
-        tries.moves + [:order(order)],
-      )
-    }
-
-    if warden.refusal_to_keep(own_hint, order) is some(refusal) {
-      page.say(refusal.words())
-      continue
-    }
-
-    give(edit page, edit tries, order) catch refusal { page.say(refusal.words_for_followed(order)) }
-  }
-}
-
-// It's the same try with nothing undone, and no other has begun or changed.
-spec fn only_plays_on(tries: Tries, earlier: Tries) -> Bool {
-  tries.present == earlier.present
-    and tries.game.seed == earlier.game.seed
-    and tries.game.last_year == earlier.game.last_year
-    and plan.begins_with(tries.moves, earlier.moves)
-    and identical(tries.kept, earlier.kept)
 }
 
 fn show_state(edit page: Page, game: Game) {

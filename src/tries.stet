@@ -5,7 +5,9 @@ import ./calendar { Week, Year, weeks_in_year }
 import ./dice { Seed }
 import ./game { Game, Stage, WeekLog }
 import ./plan { Move }
-import ./warden { Order }
+import ./umbrella { Tilt }
+import ./warden
+import ./warden { Order, Receipt }
 
 // A try's moves, and enough of where they led to list it without replaying them.
 pub data Try { moves: List<Move>, week: Week, stage: Stage, collisions: Int }
@@ -46,10 +48,59 @@ pub type Tries {
 
 pub fn Tries.new(seed: Seed, years: Year) -> Tries { Tries { game: Game.new(seed, years) } }
 
-pub fn Tries.give(edit self, order: Order) {
-  claim if fails { identical(self, old self) } else { @moves == old @moves + [:order(order)] }
-  claim if plan.is_playable(@game.seed, @game.last_year, old @moves + [:order(order)]) { succeeds }
+// Gives each order in turn, and goes on past any that's refused. For another try's orders,
+// `own_hint` is the chalk that they mustn't replace.
+pub fn Tries.give_all(edit self, orders: [Order], own_hint: Tilt? = none) -> List<Receipt> {
+  claim only_plays_on(self, old self) and plan.weeks_in(@moves) == plan.weeks_in(old @moves)
 
+  // If the hint to keep is the one on the wall, nothing that the warden has ordered is undone.
+  spec keeps_wall = own_hint == (old self).game.alley.chalk
+  claim if keeps_wall { warden.orders_stand(@game.alley, (old self).game.alley, 0) }
+
+  // With no hint to keep, orders that a fresh game would accept here are all given, in sequence.
+  spec all_fit = own_hint is none and would_accept(old self, orders)
+  claim if all_fit { @moves == old @moves + plan.as_moves(orders) }
+
+  var receipts = List<Receipt>()
+  for at, order in orders {
+    invariant if keeps_wall { warden.orders_stand(@game.alley, (old self).game.alley, 0) }
+    invariant if all_fit { @moves == old @moves + plan.as_moves(orders[..at]) }
+
+    proof plan.the_next_order_is_playable(@game.seed, @game.last_year, old @moves, orders, at)
+
+    @give(order, own_hint) catch refusal {
+      receipts.push(:refused(order, refusal))
+      continue
+    }
+
+    receipts.push(:given(order, coins_left: @game.coins))
+  }
+
+  receipts
+}
+
+// It's the same try with nothing undone, and no other has begun or changed.
+pub spec fn only_plays_on(tries: Tries, earlier: Tries) -> Bool {
+  tries.present == earlier.present
+    and tries.game.seed == earlier.game.seed
+    and tries.game.last_year == earlier.game.last_year
+    and plan.begins_with(tries.moves, earlier.moves)
+    and identical(tries.kept, earlier.kept)
+}
+
+// A fresh game that had been given the present try's moves would accept all of these orders.
+pub spec fn would_accept(tries: Tries, orders: [Order]) -> Bool {
+  plan.is_playable(tries.game.seed, tries.game.last_year, tries.moves + plan.as_moves(orders))
+}
+
+fn Tries.give(edit self, order: Order, own_hint: Tilt?) {
+  claim if fails { identical(self, old self) } else { @moves == old @moves + [:order(order)] }
+  claim if own_hint is none
+      and plan.is_playable(@game.seed, @game.last_year, old @moves + [:order(order)]) {
+    succeeds
+  }
+
+  if warden.refusal_to_keep(own_hint, order) is some(refusal) { fail refusal }
   @game.give(order)
   @moves.push(:order(order))
 }

@@ -32,6 +32,9 @@ pub type Refusal =
   | not_confident(Person)
   | own_hint_stays(ours: Tilt, theirs: Tilt)
 
+// What came of an order.
+pub type Receipt = given(Order, coins_left: Coins) | refused(Order, Refusal)
+
 spec fn is_possible(order: Order, alley: Alley) -> Bool {
   match order {
     :lend(person) => any it in alley.regulars { it.person == person and it.narrow_weeks == 0 }
@@ -105,7 +108,22 @@ pub fn carry_out(order: Order, edit alley: Alley) {
   }
 }
 
-pub fn Refusal.words(self) -> Text {
+// This alley and week are those that the order was given in.
+pub fn Receipt.words(self, alley: Alley, week: Week) -> Text {
+  match self {
+    :given(order, coins_left) =>
+      "{order.outcome(alley, week)} That leaves {coins_left.with_noun("coin", "coins")}."
+    :refused(_, refusal) => refusal.words()
+  }
+}
+
+// The warden didn't type this order, so the answer has to tell which it was.
+pub fn Receipt.words_for_followed(self, alley: Alley, week: Week) -> Text {
+  :refused(order, :too_dear(coins)) = self else return @words(alley, week)
+  "You can't afford \"{order.words()}\", which costs {coins.with_noun("coin", "coins")}."
+}
+
+fn Refusal.words(self) -> Text {
   match self {
     :off_duty => "There's nothing to tend until the alley fills again."
     :too_dear(coins) =>
@@ -119,12 +137,6 @@ pub fn Refusal.words(self) -> Text {
   }
 }
 
-// The warden didn't type this order, so the answer has to tell which it was.
-pub fn Refusal.words_for_followed(self, order: Order) -> Text {
-  :too_dear(coins) = self else return @words()
-  "You can't afford \"{order.words()}\", which costs {coins.with_noun("coin", "coins")}."
-}
-
 pub fn Order.words(self) -> Text {
   match self {
     :lend(person) => "lend {person.title()}"
@@ -133,7 +145,7 @@ pub fn Order.words(self) -> Text {
   }
 }
 
-pub fn Order.outcome(self, alley: Alley, week: Week) -> Text {
+fn Order.outcome(self, alley: Alley, week: Week) -> Text {
   match self {
     :lend(person) => "{person.title()} borrows a narrow umbrella for {span(loan_weeks, week)}."
     :chalk(tilt) => "You chalk {tilt.name.upper_ascii()} on the wall. It'll last the week."

@@ -1,4 +1,4 @@
-// The lemmas that following a try rests on.
+// The lemmas that giving a line of orders, and following a try, rest on.
 part of plan
 
 // Every beginning of a plan that can be played can be played too.
@@ -9,6 +9,23 @@ pub proof fn a_beginning_is_playable(seed: Seed, years: Year, moves: [Move], sta
   if start.size < moves.size {
     a_beginning_is_playable(seed, years, moves[..moves.size - 1], start)
   }
+}
+
+// If all of these orders can be given after those moves, so can each, after the ones before it.
+pub proof fn the_next_order_is_playable(
+  seed: Seed,
+  years: Year,
+  moves: [Move],
+  orders: [Order],
+  at: Size,
+) {
+  require at < orders.size
+
+  spec planned = moves + as_moves(orders)
+  spec next = moves + as_moves(orders[..at]) + [:order(orders[at])]
+  claim if is_playable(seed, years, planned) { is_playable(seed, years, next) }
+
+  if is_playable(seed, years, planned) { a_beginning_is_playable(seed, years, planned, next) }
 }
 
 // Nothing but winter can come after a report.
