@@ -8,7 +8,7 @@ import ./page { Page }
 import ./plan
 import ./report
 import ./stories
-import ./tries { Tries, only_plays_on, weeks_ahead }
+import ./tries { Tries, only_plays_on, weeks_ahead, would_accept }
 import ./warden
 
 pub fn opening(game: Game) -> Page {
@@ -29,6 +29,16 @@ pub fn answer(edit tries: Tries, line: Str) -> Page? {
   // A question or a mistake costs nothing, and takes no time.
   claim identical(tries, old tries)
     or commands.parse(line) returns :next(_) | :orders(_) | :back(_) | :take_up(_) | :follow(_)
+
+  // A line of orders lets no week pass, undoes nothing and changes no other try. If a fresh game
+  // would accept all of its orders, they're all given, in sequence.
+  claim if commands.parse(line) returns :orders(orders) {
+    only_plays_on(tries, old tries)
+      and plan.weeks_in(tries.moves) == plan.weeks_in(old tries.moves)
+      and if would_accept(old tries, orders) {
+        tries.moves == old tries.moves + plan.as_moves(orders)
+      }
+  }
 
   var page = Page.new()
   command = commands.parse(line) catch mistake {
