@@ -3,13 +3,13 @@ import ./commands
 import ./commands { Mistake, Question, Weeks, WeeksBack }
 import ./comparison
 import ./diary
+import ./following
 import ./game { Game }
 import ./page { Page }
 import ./plan
 import ./report
 import ./stories
-import ./tries { Tries, only_plays_on, weeks_ahead, would_accept }
-import ./warden
+import ./tries { Tries, only_plays_on, would_accept }
 
 pub fn opening(game: Game) -> Page {
   var page = Page.new()
@@ -127,86 +127,35 @@ fn take_up(edit page: Page, edit tries: Tries, number: Int) {
   show_state(edit page, tries.game)
 }
 
-// Plays on in the present try, with the orders that another gave in the same weeks.
 fn follow(edit page: Page, edit tries: Tries, number: Int) {
-  claim only_plays_on(tries, old tries)
+  claim following.has_followed(tries, old tries, number)
 
-  // It plays every week that the other try has finished, up to the next report, or changes nothing.
-  spec finished = plan.weeks_in((old tries).moves)
-  claim if (old tries.kept).get(number) is some(theirs) and plan.weeks_in(theirs.moves) > finished {
-    plan.weeks_in(tries.moves) == finished + weeks_ahead(finished, plan.weeks_in(theirs.moves))
-  } else {
-    identical(tries, old tries)
-  }
-
-  // What the warden had already ordered is in force in each week that it was meant to last for.
-  claim before Tries.play_week(playing) {
-    if (old tries).game.stage == :tending {
-      warden.orders_stand(
-        playing.game.alley,
-        (old tries).game.alley,
-        plan.weeks_in(playing.moves) - finished,
-      )
+  following.follow(
+    edit tries,
+    number,
+    (event, game) => show_followed(edit page, event, game, number),
+  ) catch obstacle {
+    match obstacle {
+      :no_such_try => page.say(Mistake.other_try.advice)
+      :no_more_weeks => page.say("Try {number} has no more weeks to follow.")
     }
-  }
 
-  // A try that has only gone back from the other makes the same moves again, and so the same game.
-  claim if (old tries.kept).get(number) is some(theirs)
-      and plan.is_earlier_start(old tries.moves, theirs.moves) {
-    plan.is_earlier_start(tries.moves, theirs.moves)
-  }
-
-  other = tries.kept.get(number) else {
-    page.say(Mistake.other_try.advice)
     return
-  }
-
-  weeks = tries.weeks_to_follow(other)
-  if weeks.is_empty() {
-    page.say("Try {number} has no more weeks to follow.")
-    return
-  }
-
-  spec followed = other.moves
-  spec is_unchanged = plan.is_earlier_start(tries.moves, followed)
-  prove if is_unchanged and tries.game.stage != :tending {
-    plan.begins_with(followed, tries.moves + [:winter])
-  } by {
-    plan.winter_comes_next(tries.game, tries.moves, followed)
-  }
-
-  if tries.game.stage == :year_end { diary.spring(edit page, tries.pass_winter()) }
-  for at, orders in weeks {
-    invariant plan.weeks_in(tries.moves) == finished + at
-    invariant if is_unchanged { plan.is_earlier_start(tries.moves, followed) }
-    invariant if (old tries).game.stage == :tending {
-      warden.orders_stand(tries.game.alley, (old tries).game.alley, at)
-    }
-
-    // With nothing changed, these orders were accepted in this very game, so none is refused.
-    spec planned = tries.moves + plan.as_moves(orders)
-    prove if is_unchanged and tries.game.stage == :tending {
-      plan.begins_with(followed, planned + [:week])
-        and plan.is_playable(tries.game.seed, tries.game.last_year, planned)
-    } by {
-      plan.the_week_comes_next(tries.game, tries.moves, followed)
-      plan.a_beginning_is_playable(tries.game.seed, tries.game.last_year, followed, planned)
-    }
-
-    if not orders.is_empty() {
-      page.line()
-      page.say("Try {number}'s orders for {tries.game.week.title()}:")
-    }
-
-    for receipt in tries.give_all(orders, own_hint: tries.game.alley.chalk) {
-      page.say(receipt.words_for_followed(tries.game.alley, tries.game.week))
-    }
-
-    log = tries.play_week()
-    diary.week(edit page, tries.game.alley, log)
   }
 
   show_state(edit page, tries.game)
+}
+
+fn show_followed(edit page: Page, event: following.Event, game: Game, number: Int) {
+  match event {
+    :spring(spring) => diary.spring(edit page, spring)
+    :orders(receipts) => if not receipts.is_empty() {
+      page.line()
+      page.say("Try {number}'s orders for {game.week.title()}:")
+      for receipt in receipts { page.say(receipt.words_for_followed(game.alley, game.week)) }
+    }
+    :week(log) => diary.week(edit page, game.alley, log)
+  }
 }
 
 fn show_state(edit page: Page, game: Game) {

@@ -1,7 +1,7 @@
 // The ways that this term has been played. A game's record grows with every year, so only the
 // present try has a game. The others keep their moves, and are replayed when they're needed.
 import ./alley { Spring }
-import ./calendar { Week, Year, weeks_in_year }
+import ./calendar { Week, Year }
 import ./dice { Seed }
 import ./game { Game, Stage, WeekLog }
 import ./plan { Move }
@@ -124,25 +124,6 @@ pub fn Tries.count(self) -> Int { @kept.size + 1 }
 pub fn Tries.present_try(self) -> Try {
   collisions = @game.alley.history.encounters.count(encounter => not encounter.is_dry)
   Try { moves: @moves, week: @game.week, stage: @game.stage, collisions }
-}
-
-// The other try's orders for each week that it has finished, from the next one that this try would
-// play to the end of that week's year.
-pub fn Tries.weeks_to_follow(self, other: Try) -> List<List<Order>> {
-  claim result.size == weeks_ahead(plan.weeks_in(@moves), plan.weeks_in(other.moves))
-  claim every at, orders in result {
-    orders == plan.orders_in(other.moves, plan.weeks_in(@moves) + at)
-  }
-
-  theirs = plan.finished_weeks(other.moves)
-  first = @game.weeks_finished()
-  if first >= theirs.size { return [] }
-  theirs[first..].first_items(weeks_in_year - first % weeks_in_year)
-}
-
-// How many more weeks they have finished than we have, up to the next report.
-pub spec fn weeks_ahead(ours: Int, theirs: Int) -> Int {
-  max(min(theirs, (ours / 36 + 1) * 36) - ours, 0)
 }
 
 // Begins a new try, or returns false if there's nothing to take back.
