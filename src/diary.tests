@@ -2,11 +2,9 @@ import ./alley { Regular }
 import ./calendar { Weekday, first_week }
 import ./cast { Person }
 import ./dice { Seed }
+import ./helpers { prose }
 import ./weather
 import ./weather { Forecast, Weather }
-
-// What a page says, however it's wrapped and lined up.
-fn prose(lines: [Text]) -> Text { lines.join(" ").words().list().join(" ") }
 
 // Plays the first week of March with these days, and returns its diary.
 fn diary_of(edit alley: Alley, days: List<Day>) -> List<Text> {

@@ -1,5 +1,6 @@
 import ./dice { Seed }
 import ./game { WeekLog }
+import ./helpers { prose }
 
 test "a score is rounded down, so one collision spoils 100" {
   expect Tally { passings: 600, collisions: 1 }.percent_dry() == 99
@@ -83,8 +84,6 @@ fn report_of(game: Game) -> List<Text> {
   year_end(edit page, game)
   page.lines
 }
-
-fn prose(lines: [Text]) -> Text { lines.join(" ").words().list().join(" ") }
 
 fn expected_honours(year: Ledger) -> Text {
   var page = Page.new()

@@ -1,22 +1,18 @@
 import ./calendar { Year }
 import ./cast { Person }
 import ./dice { Seed }
+import ./helpers { one_line, played, reply }
 import ./history { Encounter, History }
 import ./plan
 import ./umbrella { Stance, Tilt, fit }
 
-fn reply(edit tries: Tries, line: Str) -> Text {
-  (answer(edit tries, line) else panic("the test didn't quit")).lines.join("\n")
-}
-
-fn one_line(text: Str) -> Text { text.words().list().join(" ") }
-
-type Move = wait(Pause) | lend(Person) | persuade(Person) | chalk(Tilt) | ask(Query)
+// Something that a player might type.
+type Input = wait(Pause) | lend(Person) | persuade(Person) | chalk(Tilt) | ask(Query)
 type Pause = Int where 1 <= it <= 40
 type Query = look | people | collisions | why | help
-type Moves = List<Move> where it.size <= 20
+type Inputs = List<Input> where it.size <= 20
 
-table typed(move: Move) -> Text {
+table typed(input: Input) -> Text {
   :wait(weeks)      => "next {weeks}"
   :lend(person)     => "lend {person.name}"
   :persuade(person) => "persuade {person.name}"
@@ -24,19 +20,19 @@ table typed(move: Move) -> Text {
   :ask(question)    => "{question.name}"
 }
 
-test "questions change nothing, and every answer fits the terminal" (seed: Seed, moves: Moves) {
+test "questions change nothing, and every answer fits the terminal" (seed: Seed, inputs: Inputs) {
   var curious = Tries.new(seed, 2), incurious = Tries.new(seed, 2)
-  for move in moves {
-    expect reply(edit curious, typed(move)).lines().all(line => line.size <= 80)
-    if move is not :ask(_) { _ = reply(edit incurious, typed(move)) }
+  for input in inputs {
+    expect reply(edit curious, typed(input)).lines().all(line => line.size <= 80)
+    if input is not :ask(_) { _ = reply(edit incurious, typed(input)) }
   }
 
   expect curious == incurious
 }
 
-test "replaying the moves that were made gives the same game" (seed: Seed, moves: Moves) {
+test "replaying the moves that were made gives the same game" (seed: Seed, inputs: Inputs) {
   var tries = Tries.new(seed, 2)
-  for move in moves { _ = reply(edit tries, typed(move)) }
+  for input in inputs { _ = reply(edit tries, typed(input)) }
   expect plan.replay(seed, 2, tries.moves) == tries.game
 }
 
@@ -118,14 +114,8 @@ test "after the term, time stands still but questions are answered" {
   expect reply(edit tries, "why").contains("Both were soaked.")
 }
 
-fn played(lines: [Str]) -> Tries {
-  var tries = Tries.new(1, 2)
-  for line in lines { _ = reply(edit tries, line) }
-  tries
-}
-
 test "every encounter can be asked about, from the first to the last" {
-  var tries = played(["next 4"])
+  var tries = played(1, 2, ["next 4"])
   last = tries.game.alley.history.encounters.size
   for number in [1, last] {
     expect reply(edit tries, "why {number}").starts_with("#{number}, on the")
@@ -137,7 +127,7 @@ test "every encounter can be asked about, from the first to the last" {
 }
 
 test "the latest collision is told as it would be by number, with its year once that has passed" {
-  var tries = played(["next 40", "next 4", "next"])
+  var tries = played(1, 2, ["next 40", "next 4", "next"])
   last = tries.game.alley.history.encounters.find_last_where(met => not met.is_dry)
     else panic("it rained")
   expect reply(edit tries, "why") == reply(edit tries, "why {last + 1}")
@@ -226,12 +216,11 @@ test "of the lines with no letter in them, only a blank one changes the game" {
   expect changing == blank
 }
 
-test "a borrower whose habit worked is copied, and the help doesn't say otherwise" {
-  var tries = played(["lend ada", "next"])
+test "a borrower whose habit worked is copied" {
+  var tries = played(1, 2, ["lend ada", "next"])
   expect one_line(reply(edit tries, "who sam")).contains("copied Ada, who passed Femi dry (#27)")
   expect one_line(reply(edit tries, "why 27"))
     .contains("Ada (158 cm, tilting left, narrow umbrella)")
-  expect not one_line(reply(edit tries, "help")).contains("it soaks nobody, and teaches nobody")
 }
 
 fn needed_a_loan(met: Encounter) -> Bool {

@@ -1,16 +1,6 @@
 import ./dice { Seed }
-import ./session
+import ./helpers { one_line, played, reply }
 import ./umbrella { Tilt }
-
-fn reply(edit tries: Tries, line: Str) -> Text {
-  (session.answer(edit tries, line) else panic("the test didn't quit")).lines.join("\n")
-}
-
-fn played(seed: Seed, years: Year, lines: [Str]) -> Tries {
-  var tries = Tries.new(seed, years)
-  for line in lines { _ = reply(edit tries, line) }
-  tries
-}
 
 // The line's answer is this text, and then what `look` shows.
 fn check_arrival(edit tries: Tries, line: Str, text: Str) {
@@ -466,8 +456,6 @@ fn ModelTry.figures(self, weeks: Int) -> Text {
   scores = if weeks < 36 { "" } else { "; scores " + @scores[..weeks / 36].join(", ") }
   @collisions[..weeks].sum().with_noun("collision") + scores
 }
-
-fn one_line(text: Str) -> Text { text.words().list().join(" ") }
 
 fn comparison(models: [ModelTry], first: Int, second: Int, idle: ModelTry) -> Text {
   weeks = min(models[first].weeks(), models[second].weeks())

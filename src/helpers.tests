@@ -1,0 +1,22 @@
+// Helpers for the tests that type lines and read the answers, as a player does.
+import ./calendar { Year }
+import ./dice { Seed }
+import ./session
+import ./tries { Tries }
+
+pub fn reply(edit tries: Tries, line: Str) -> Text {
+  (session.answer(edit tries, line) else panic("the test didn't quit")).lines.join("\n")
+}
+
+// A new game in which these lines have been typed.
+pub fn played(seed: Seed, years: Year, lines: [Str]) -> Tries {
+  var tries = Tries.new(seed, years)
+  for line in lines { _ = reply(edit tries, line) }
+  tries
+}
+
+// What a text says, however it's wrapped and lined up.
+pub fn one_line(text: Str) -> Text { text.words().list().join(" ") }
+
+// The same, for a page's lines.
+pub fn prose(lines: [Text]) -> Text { one_line(lines.join(" ")) }
