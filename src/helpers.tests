@@ -15,6 +15,12 @@ pub fn played(seed: Seed, years: Year, lines: [Str]) -> Tries {
   tries
 }
 
+// The line's answer is this text, and then what `look` shows.
+pub fn check_arrival(edit tries: Tries, line: Str, text: Str) {
+  said = reply(edit tries, line)
+  expect said == "{text}\n{reply(edit tries, "look")}"
+}
+
 // What a text says, however it's wrapped and lined up.
 pub fn one_line(text: Str) -> Text { text.words().list().join(" ") }
 
