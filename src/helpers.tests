@@ -26,3 +26,8 @@ pub fn one_line(text: Str) -> Text { text.words().list().join(" ") }
 
 // The same, for a page's lines.
 pub fn prose(lines: [Text]) -> Text { one_line(lines.join(" ")) }
+
+// The text from the first `before` to the next `after`, or to its end.
+pub fn between(text: Str, before: Str, after: Str) -> Str {
+  (text.cut_text(before).1 else panic("no {before} in {text}")).cut_text(after).0
+}

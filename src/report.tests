@@ -1,6 +1,6 @@
 import ./dice { Seed }
 import ./game { WeekLog }
-import ./helpers { prose }
+import ./helpers { between, one_line, played, prose, reply }
 
 test "a score is rounded down, so one collision spoils 100" {
   expect Tally { passings: 600, collisions: 1 }.percent_dry() == 99
@@ -29,6 +29,69 @@ test "with 30 on one side, the verdict changes at 100, 95, 85 and 75" {
   expect changes == [75, 85, 95, 100]
   expect [100, 95, 85, 75, 74].map(score => verdicts[score].first_bytes(11))
     == ["Not one wet", "The alley m", "Very nearly", "Two schools", "A month of "]
+}
+
+// The verdict that goes with a score and with the crowds' letters, as a player sees them.
+fn expected_verdict(score: Int, letters: Str) -> Text {
+  has_one_side = ["l", "r"].any(side => letters.lower_ascii().count(side) >= 36)
+  is_split = ["l", "r", "u", "d"].all(tilt => letters.lower_ascii().count(tilt) < 30)
+  match score {
+    100 => "Not one wet collar. People bring their children to watch."
+    85..=99 if is_split =>
+      "Most passings were dry, but the alley is still split. That is no custom yet."
+    95..=99 => "The alley moves like one animal. That is a custom."
+    75..=94 if has_one_side =>
+      "They found their custom in the end, but too late to keep November dry."
+    85..=94 => "Very nearly a custom, with some dripping at the edges."
+    75..=84 => "Two schools of thought, and both of them damp."
+    else => "A month of locked spokes. The dry cleaner sends you a ham."
+  }
+}
+
+test "every score gets its verdict, whichever tilt is commonest and however many share it" {
+  for (tilt, letter) in [(Tilt.left, "l"), (:right, "r"), (:lift, "u"), (:duck, "d")] {
+    for following in 10..=40 {
+      for score in 0..=100 {
+        expect verdict(score, tilt, following).words
+          == expected_verdict(score, letter.repeat(following))
+      }
+    }
+  }
+}
+
+fn idle_verdict(seed: Seed) -> Text {
+  var tries = played(seed, 1, ["next 40"])
+  between(one_line(reply(edit tries, "next 4")), "%. ", " ==")
+}
+
+test "an alley that came to agree during November isn't called two schools of thought" {
+  // These score 79, 86 and 75, and end with 40, 40 and 36 tilting left.
+  expect idle_verdict(each(8, 5, 6294))
+    == "They found their custom in the end, but too late to keep November dry."
+
+  // The first scores 75 with 35 tilting right, and the second 64 with all 40.
+  expect idle_verdict(6046) == "Two schools of thought, and both of them damp."
+  expect idle_verdict(2) == "A month of locked spokes. The dry cleaner sends you a ham."
+}
+
+test "a split alley isn't called a custom, though its year may be good" {
+  split = "Most passings were dry, but the alley is still split. That is no custom yet."
+
+  // Both end with twenty tilting left and twenty right.
+  expect idle_verdict(each(2197, 116)) == split
+
+  var tries = played(2197, 1, ["next 40"])
+  expect reply(edit tries, "next 4").contains("You had 1 good year out of 1")
+}
+
+test "it takes 30 people to make very nearly a custom" {
+  var tries = played(870, 1, ["next 40", "next 3", "chalk left"])
+  split = one_line(reply(edit tries, "next"))
+  expect split.contains("You leave 29 of the 40") and split.contains("That is no custom yet.")
+
+  for line in ["back", "chalk right"] { _ = reply(edit tries, line) }
+  nearly = one_line(reply(edit tries, "next"))
+  expect nearly.contains("You leave 30 of the 40") and nearly.contains("Very nearly a custom")
 }
 
 // One alley's year, added up as each week is played, without any of the report's own code.
@@ -95,34 +158,6 @@ fn expected_honours(year: Ledger) -> Text {
 
   page.line("Forecasts right in {year.foreseen} weeks of 36")
   prose(page.lines)
-}
-
-// The verdict that goes with a score and with the crowds' letters, as a player sees them.
-fn expected_verdict(score: Int, letters: Str) -> Text {
-  has_one_side = ["l", "r"].any(side => letters.lower_ascii().count(side) >= 36)
-  is_split = ["l", "r", "u", "d"].all(tilt => letters.lower_ascii().count(tilt) < 30)
-  match score {
-    100 => "Not one wet collar. People bring their children to watch."
-    85..=99 if is_split =>
-      "Most passings were dry, but the alley is still split. That is no custom yet."
-    95..=99 => "The alley moves like one animal. That is a custom."
-    75..=94 if has_one_side =>
-      "They found their custom in the end, but too late to keep November dry."
-    85..=94 => "Very nearly a custom, with some dripping at the edges."
-    75..=84 => "Two schools of thought, and both of them damp."
-    else => "A month of locked spokes. The dry cleaner sends you a ham."
-  }
-}
-
-test "every score gets its verdict, whichever tilt is commonest and however many share it" {
-  for (tilt, letter) in [(Tilt.left, "l"), (:right, "r"), (:lift, "u"), (:duck, "d")] {
-    for following in 10..=40 {
-      for score in 0..=100 {
-        expect verdict(score, tilt, following).words
-          == expected_verdict(score, letter.repeat(following))
-      }
-    }
-  }
 }
 
 // A year's ledger under a busy warden, and that of a second game whose warden really does nothing.
@@ -210,4 +245,26 @@ test "a score of exactly 95 makes a good year" {
   var game = Game.new(137, 1)
   expect play_year(edit game, is_busy: true).score() == 95  // If not, find a seed where it is.
   expect prose(report_of(game)).contains("You had 1 good year out of 1")
+}
+
+// Plays these lines, and then to the end of the year, which has to be the term's last.
+fn farewell_after(seed: Seed, years: Year, lines: [Str]) -> Text {
+  var tries = played(seed, years, lines + ["next 40"])
+  between(one_line(reply(edit tries, "next 4")), "= You had ", " Your term is over.")
+}
+
+test "a warden who saved the year gets the credit, with no fewer collisions" {
+  expect farewell_after(772, 1, ["next 17", "chalk duck", "next 7", "chalk left"])
+    == "1 good year out of 1, and 242 collisions, against 242 with no warden. "
+      + "You leave 40 of the 40 tilting right. "
+      + "Nobody remembers that there was a warden. They say it has always been done this way."
+}
+
+test "so does one who saved a year of a longer term, even with more collisions" {
+  first: List<Str> = ["next", "chalk duck", "next 16", "chalk duck", "next 7", "chalk left"]
+  second: List<Str> = ["chalk duck", "next 14", "chalk duck"]
+  expect farewell_after(772, 2, first + ["next 40", "next 4", ""] + second)
+    == "2 good years out of 2, and 332 collisions, against 305 with no warden. "
+      + "You leave 40 of the 40 tilting right. "
+      + "Nobody remembers that there was a warden. They say it has always been done this way."
 }

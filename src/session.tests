@@ -1,7 +1,6 @@
-import ./calendar { Year }
 import ./cast { Person }
 import ./dice { Seed }
-import ./helpers { one_line, played, reply }
+import ./helpers { between, one_line, played, reply }
 import ./history { Encounter, History }
 import ./plan
 import ./umbrella { Stance, Tilt, fit }
@@ -41,10 +40,6 @@ test "a question about something that hasn't happened gets a plain answer" {
   expect reply(edit tries, each("why", "collisions")) == "Nobody has collided yet."
   expect reply(edit tries, "why 1") == "There's no encounter #1. Type \"collisions\" for some."
   expect one_line(reply(edit tries, "who olga")).ends_with("isn't one of the regulars just now.")
-}
-
-fn between(text: Str, before: Str, after: Str) -> Str {
-  (text.cut_text(before).1 else panic("no {before} in {text}")).cut_text(after).0
 }
 
 // Checks a step of a story by asking about the encounters that it cites, as a player could.
@@ -302,67 +297,6 @@ test "someone who changed tilt and changed back isn't said to have taken to it" 
   // Femi began the week lifting, but the story still tells of the change back.
   expect one_line(reply(edit tries, "who femi"))
     .contains("Femi lifts, with confidence 2 of 9. - Femi was soaked by Ada on Fri 5 March (#66)")
-}
-
-fn idle_verdict(seed: Seed) -> Text {
-  var tries = Tries.new(seed, 1)
-  _ = reply(edit tries, "next 40")
-  between(one_line(reply(edit tries, "next 4")), "%. ", " ==")
-}
-
-test "an alley that came to agree during November isn't called two schools of thought" {
-  // These score 79, 86 and 75, and end with 40, 40 and 36 tilting left.
-  expect idle_verdict(each(8, 5, 6294))
-    == "They found their custom in the end, but too late to keep November dry."
-
-  // The first scores 75 with 35 tilting right, and the second 64 with all 40.
-  expect idle_verdict(6046) == "Two schools of thought, and both of them damp."
-  expect idle_verdict(2) == "A month of locked spokes. The dry cleaner sends you a ham."
-}
-
-test "a split alley isn't called a custom, though its year may be good" {
-  split = "Most passings were dry, but the alley is still split. That is no custom yet."
-
-  // Both end with twenty tilting left and twenty right.
-  expect idle_verdict(each(2197, 116)) == split
-
-  var tries = Tries.new(2197, 1)
-  _ = reply(edit tries, "next 40")
-  expect reply(edit tries, "next 4").contains("You had 1 good year out of 1")
-}
-
-test "it takes 30 people to make very nearly a custom" {
-  var tries = Tries.new(870, 1)
-  for line in ["next 40", "next 3", "chalk left"] { _ = reply(edit tries, line) }
-  split = one_line(reply(edit tries, "next"))
-  expect split.contains("You leave 29 of the 40") and split.contains("That is no custom yet.")
-
-  for line in ["back", "chalk right"] { _ = reply(edit tries, line) }
-  nearly = one_line(reply(edit tries, "next"))
-  expect nearly.contains("You leave 30 of the 40") and nearly.contains("Very nearly a custom")
-}
-
-// Plays these lines, and then to the end of the year, which has to be the term's last.
-fn farewell_after(seed: Seed, years: Year, lines: [Str]) -> Text {
-  var tries = Tries.new(seed, years)
-  for line in lines + ["next 40"] { _ = reply(edit tries, line) }
-  between(one_line(reply(edit tries, "next 4")), "= You had ", " Your term is over.")
-}
-
-test "a warden who saved the year gets the credit, with no fewer collisions" {
-  expect farewell_after(772, 1, ["next 17", "chalk duck", "next 7", "chalk left"])
-    == "1 good year out of 1, and 242 collisions, against 242 with no warden. "
-      + "You leave 40 of the 40 tilting right. "
-      + "Nobody remembers that there was a warden. They say it has always been done this way."
-}
-
-test "so does one who saved a year of a longer term, even with more collisions" {
-  first: List<Str> = ["next", "chalk duck", "next 16", "chalk duck", "next 7", "chalk left"]
-  second: List<Str> = ["chalk duck", "next 14", "chalk duck"]
-  expect farewell_after(772, 2, first + ["next 40", "next 4", ""] + second)
-    == "2 good years out of 2, and 332 collisions, against 305 with no warden. "
-      + "You leave 40 of the 40 tilting right. "
-      + "Nobody remembers that there was a warden. They say it has always been done this way."
 }
 
 test "an order that winter will cut short is announced for the weeks that it has" {
