@@ -2,7 +2,8 @@ import ./alley { Regular }
 import ./calendar { Weekday, first_week }
 import ./cast { Person }
 import ./dice { Seed }
-import ./helpers { prose }
+import ./helpers { between, one_line, prose, reply }
+import ./tries { Tries }
 import ./weather
 import ./weather { Forecast, Weather }
 
@@ -104,6 +105,21 @@ test "each week's diary tells what happened in that week" (seed: Seed, is_busy: 
     if log.weather.is_dry() { heading.add(" {dry_remark(game.alley.dry_weeks)}") }
     expect prose(page.lines) == prose([heading] + expected_entries(game.alley, earlier, log))
   }
+}
+
+test "someone who changed tilt and changed back isn't said to have taken to it" {
+  var tries = Tries.new(28, 1), other = Tries.new(11, 1)
+  expect one_line(between(reply(edit tries, ""), "mixed the crowds", "Ask why"))
+    == "Took to tilting left: Quinn, Bea, Fern, Umar, Hana, Ada, Dot, Lena and Nadia. "
+      + "Took to tilting right: Milo, Lars, Emil, June, Cyril, Greta, Dev and Mei. "
+      + "Took to ducking: Cleo, Tilda, Kit and Gus."
+  expect one_line(between(reply(edit other, ""), "7 collisions in 20 passings", "Ask why"))
+    == "Took to tilting left: Emil and Fern. "
+      + "Took to tilting right: Greta, Hugo, Lena, Kit and Ned. Took to ducking: Umar."
+
+  // Femi began the week lifting, but the story still tells of the change back.
+  expect one_line(reply(edit tries, "who femi"))
+    .contains("Femi lifts, with confidence 2 of 9. - Femi was soaked by Ada on Fri 5 March (#66)")
 }
 
 fn riders(alley: Alley, is_early: Bool) -> List<Regular> {

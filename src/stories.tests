@@ -1,5 +1,9 @@
 import ./calendar { Date, Week, first_week }
+import ./dice { Seed }
+import ./helpers { between, one_line, reply }
 import ./history { Crowd }
+import ./tries { Tries }
+import ./umbrella { Tilt }
 
 fn scene(number: Int, crowd: Crowd, year: Year = 1) -> Scene {
   Scene {
@@ -100,4 +104,81 @@ test "a story that spans years dates each step, through relapses and back to the
     Why Olga was tilting right:
       - Olga brought it from another town in the spring of year 3.
     """)
+}
+
+// Checks a step of a story by asking about the encounters that it cites, as a player could.
+// Returns who the story goes on with.
+fn check_step(edit tries: Tries, step: Str, doing: Str) -> Text {
+  learner = step.cut(' ').0
+  if not step.contains("was soaked by") { return learner }
+
+  soaking = one_line(reply(edit tries, "why {between(step, "(#", ")")}")).cut_text(" Why ").0
+  expect soaking.ends_with("Both were soaked.") and soaking.contains(between(step, " on ", " (#"))
+  expect soaking.contains(" {learner} (")
+    and soaking.contains(" {between(step, "soaked by ", " ")} (")
+  if step.contains("chalk") { return learner }
+
+  teacher = between(step, "copied ", ",").trim_suffix(".")
+  var example = "{soaking}"
+  if step.contains("who passed") {
+    example = one_line(reply(edit tries, "why {between(step, "dry (#", ")")}")).cut_text(" Why ").0
+    expect example.ends_with("They passed dry.")
+      and example.contains(" {between(step, "passed ", " ")} (")
+  }
+
+  expect between(example, " {teacher} (", ")").contains(doing)
+  teacher
+}
+
+test "every step of a story is borne out by asking about it" (seed: Seed, tilt: Tilt) {
+  var tries = Tries.new(seed, 2)
+  for line in ["next 2", "chalk {tilt.name}", "next 40", "next 4", "next", "next 6"] {
+    _ = reply(edit tries, line)
+  }
+
+  for regular in copy tries.game.alley.regulars {
+    doing = "{tries.game.alley.history.tilt_of(regular.person).doing}"
+    steps = reply(edit tries, "who {regular.person.name}")
+      .split_text("\n  - ")
+      .map(step => one_line(step))
+    var subject = regular.person.title()
+    for step in steps[1..] {
+      expect step.starts_with("{subject} ")
+      subject = check_step(edit tries, step, doing)
+    }
+
+    expect ["before you came", "another town", "your chalk"].any(
+      origin => steps[steps.size - 1].contains(origin)
+    )
+  }
+}
+
+test "who and persuade tell of someone's habit in the warden's own alley" (seed: Seed) {
+  var tries = Tries.new(seed, 1)
+  for _ in 0..12 {
+    for line in ["chalk duck", "next"] { _ = reply(edit tries, line) }
+  }
+
+  for regular in copy tries.game.alley.regulars {
+    name = regular.person.title()
+    tilt = tries.game.alley.history.tilt_of(regular.person)
+    old_way = tries.game.alley.history.habits[regular.old_way].tilt
+    ending = if tilt == old_way {
+      "."
+    } else {
+      ", but would go back to {old_way.doing} in a drought."
+    }
+
+    expect one_line(reply(edit tries, "who {name}"))
+      .contains("{name} {tilt.verb}, with confidence {regular.confidence} of 9{ending} -")
+
+    var trial = copy tries
+    _ = reply(edit trial, "next")
+    said = reply(edit trial, "persuade {name}")
+    if said.contains("will take") {
+      expect said.starts_with(
+        "{name}, who {trial.game.alley.history.tilt_of(regular.person).verb},"
+      )
+    }
+  }
 }
