@@ -29,7 +29,8 @@ test "a long wait stops for the big rains, the year's end and the end of the ter
 test "a seed below 0 or a term of no years is refused" with scenarios {
   with_tool(() => {
     expect run_command("--seed -1").exit_code == 2
-    expect run_command("--years 0").exit_code == 2
+    no_years = run_command("--years 0")
+    expect no_years.exit_code == 2 and no_years.stdout == "" and no_years.stderr.contains("--years")
   })
 }
 
@@ -56,5 +57,41 @@ test "a term is three years unless you choose another" with scenarios {
     said = run_command("--seed 1", input: "next 99\n".repeat(12)).stdout
     expect said.contains("for 3 years") and said.contains("report for year 3")
     expect said.contains("Your term is over") and not said.contains("year 4")
+  })
+}
+
+test "it opens with a welcome, and reads nothing after quit" with scenarios {
+  with_tool(() => {
+    result = run_command("--seed 3 --years 1", input: "collisions\nn\n{each("quit", "q")}\nnext\n")
+    expect result.exit_code == 0
+    expect result.stdout == """
+
+      == The Custom of Umbrella Alley ==============================================
+      The alley is a little narrower than two open umbrellas, and you are its warden
+      for 1 year. Two people pass dry if both tilt left, or both tilt right, or one
+      gets an umbrella clean over the other's. Coax your forty regulars into one
+      custom before the big rains of November, when train delays mix the crowds.
+
+      Below, each letter is a regular who tilts Left or Right, lifts Up or Ducks.
+      Capitals are confident.
+      Press Enter to let a week pass, or type "help". This is seed 3.
+
+      == Week 1 of March, year 1: 32 weeks to the big rains ========================
+      Early     LllRRrrrrrrrrrUuuDdd  mostly tilting right (11 of 20)
+      Late      LLLlllllllllllRrUuud  mostly tilting left (14 of 20)
+      Forecast  Wet, they say. The railway warns of delays.
+      Purse     2 of 6 coins. lend NAME (1), persuade NAME (2), chalk TILT (3), next
+      Nobody has collided yet.
+
+      Week 1 of March, year 1. Not a drop. Nobody learns a thing.
+
+      == Week 2 of March, year 1: 31 weeks to the big rains ========================
+      Early     LllRRrrrrrrrrrUuuDdd  mostly tilting right (11 of 20)
+      Late      LLLlllllllllllRrUuud  mostly tilting left (14 of 20)
+      Forecast  A shower or two, they say.
+      Purse     4 of 6 coins. lend NAME (1), persuade NAME (2), chalk TILT (3), next
+      You hang up the warden's cap. To have this weather again, use --seed 3.
+
+      """
   })
 }

@@ -118,3 +118,76 @@ test "of the lines with no letter in them, only a blank one changes the game" {
   expect changing.filter(line => not line.is_blank()) == []
   expect changing == blank
 }
+
+test "the help lists every command" {
+  var tries = Tries.new(3, 1)
+  expect reply(edit tries, each("help", "?")) == """
+    You get 2 coins a week, and your purse holds 6.
+      lend NAME...      1 coin   A narrow umbrella for 2 weeks. It fits past anyone,
+                                 but a pass that needed it teaches nobody.
+      persuade NAME...  2 coins  A confident regular takes the early train for 4
+                                 weeks, and may spread a habit there, or catch one.
+      chalk TILT        3 coins  left, right, lift or duck, on the wall for a week.
+                                 Only the soaked and shaken read it.
+    These are free:
+      next [WEEKS]      let a week pass, or several (Enter does one)
+      why [NUMBER]      a collision, and who picked up its habits from whom
+      collisions        the latest week's collisions, with their numbers
+      who NAME          one regular, and the story of their habit
+      people            everyone's habit and confidence
+      look              the crowds and the forecast again
+      back [WEEKS]      go back a week, or several, in a new try (0 takes back
+                        just this week's orders)
+      try NUMBER        take up another try, just as you left it
+      follow NUMBER     play on with another try's orders, at their usual prices,
+                        as far as it got or to the year's report
+      tries             every try, and where it stands
+      compare NUMBER    this try beside another, over the weeks both have played
+      quit
+    A dry pass adds confidence, and a soaking costs some. Someone with none left
+    copies whoever soaked them, if that person is confident, or else someone who
+    passed dry. Dry weeks drain confidence, until people go back to their old ways.
+    """
+}
+
+test "each mistake and refusal has its own answer" {
+  var tries = Tries.new(3, 1)
+  expect reply(edit tries, "dance") == `I didn't follow that. Type "help" for what a warden can do.`
+  expect reply(edit tries, ",") == `I didn't follow that. Type "help" for what a warden can do.`
+  expect reply(edit tries, "next 0") == `Say how many weeks, as in "next 4".`
+  expect reply(edit tries, "next 1 2")
+    == `I didn't follow that. Type "help" for what a warden can do.`
+  expect reply(edit tries, "chalk") == `Chalk one of left, right, lift or duck, as in "chalk left".`
+  expect reply(edit tries, "chalk up")
+    == `Chalk one of left, right, lift or duck, as in "chalk left".`
+  expect reply(edit tries, "lend") == `Name a regular. Type "people" to see them all.`
+  expect reply(edit tries, "lend ada nobody") == `Name a regular. Type "people" to see them all.`
+  expect reply(edit tries, "why not")
+    == `Ask about a number or a name, as in "why 12" or "who ada".`
+  expect reply(edit tries, "why 0") == `There's no encounter #0. Type "collisions" for some.`
+  expect reply(edit tries, "who olga") == """
+    Olga, the ferry pilot, is 176 cm tall and stubborn, but isn't one of the
+    regulars just now.
+    """
+  expect reply(edit tries, "persuade olga ada wilf") == """
+    Olga isn't one of the regulars just now.
+    Ada already takes the early train.
+    Wilf isn't confident enough to face a different crowd.
+    """
+  expect reply(edit tries, "lend olga ada ada bram cleo") == """
+    Olga isn't one of the regulars just now.
+    Ada borrows a narrow umbrella for 2 weeks. That leaves 1 coin.
+    Ada already has a narrow umbrella.
+    Bram borrows a narrow umbrella for 2 weeks. That leaves 0 coins.
+    That costs 1 coin, which is more than you have.
+    """
+  expect reply(edit tries, "look") == """
+
+    == Week 1 of March, year 1: 32 weeks to the big rains ========================
+    Early     LllRRrrrrrrrrrUuuDdd  mostly tilting right (11 of 20)
+    Late      LLLlllllllllllRrUuud  mostly tilting left (14 of 20)
+    Forecast  Wet, they say. The railway warns of delays.
+    Lent to   Ada and Bram
+    Purse     0 of 6 coins. lend NAME (1), persuade NAME (2), chalk TILT (3), next
+    """
+}

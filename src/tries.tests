@@ -98,9 +98,3 @@ test "a try stays on its own side of winter" {
   expect reply(edit tries, "lend ada") == "There's nothing to tend until the alley fills again."
   expect reply(edit tries, "").contains("Winter, and then spring")
 }
-
-test "the help has the commands for tries" {
-  var tries = Tries.new(1, 1)
-  expect reply(edit tries, "help")
-    .contains("\n  {each("back", "try", "tries", "compare", "follow")} ")
-}

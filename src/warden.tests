@@ -110,3 +110,56 @@ test "in any week of a term, a loan or a promise lasts for the weeks that you're
     _ = reply(edit tries, "next")
   }
 }
+
+test "all three orders show in the outlook and in the list of people" {
+  var tries = played(11, 1, ["n 3"])
+  expect reply(edit tries, "persuade vera") == """
+    Vera, who tilts left, will take the early train for 4 weeks. That leaves 4
+    coins.
+    """
+  expect reply(edit tries, "lend jonah")
+    == "Jonah borrows a narrow umbrella for 2 weeks. That leaves 3 coins."
+  expect reply(edit tries, "chalk left")
+    == "You chalk LEFT on the wall. It'll last the week. That leaves 0 coins."
+  expect reply(edit tries, "look") == """
+
+    == Week 4 of March, year 1: 29 weeks to the big rains ========================
+    Early     LRRRRRRRRRRRRRRRRRrrr  settled on tilting right (20 of 21)
+    Late      LLLLLLLLLLLLLLlllll    settled on tilting left (19 of 19)
+    Forecast  Rain upon rain, they say.
+    Wall      LEFT
+    Lent to   Jonah
+    Up early  Vera
+    Purse     0 of 6 coins. lend NAME (1), persuade NAME (2), chalk TILT (3), next
+    """
+  expect reply(edit tries, "who") == """
+    The early train, with each one's confidence out of 9:
+      left   Vera:9!
+      right  Bram:9 Edith:9! Femi:9 Greta:9 Hugo:8 Ines:8 Otto:8 Rosa:8 Sam:8
+             Cleo:7 Dev:7 Kit:7 Milo:7 Ada:6! Lena:6 Nadia:6! Priya:6 Quinn:5
+             Tilda:5! Jonah:2!
+    The late train, with each one's confidence out of 9:
+      left   Zora:9! Cyril:9! Emil:9 Hana:9 Lars:9 Xenia:8 Alf:8 Fern:8 Gus:8
+             Kofi:8 Umar:6 Bea:6 Dot:6 Ned:6 Wilf:5 Yusuf:5 Ivo:5! June:5 Mei:5!
+    People are confident from 6 up. The stubborn have a "!".
+    """
+  expect reply(edit tries, "") == """
+
+    Week 4 of March, year 1.
+      Mon  showers   1 collision in 19 passings
+      Tue  downpour  1 collision in 38 passings
+      Wed  downpour  2 collisions in 38 passings
+      Thu  downpour  1 collision in 38 passings
+      Fri  downpour  all 38 passings dry
+      Took to tilting right: Vera.
+      Ask why: #282 Thu evening: Vera (left) met Kit (right)
+
+    == Week 1 of April, year 1: 28 weeks to the big rains ========================
+    Early     RRRRRRRRRRRRRRRRRRRRr  settled on tilting right (21 of 21)
+    Late      LLLLLLLLLLLLLLLLLLL    settled on tilting left (19 of 19)
+    Forecast  Wet, they say.
+    Lent to   Jonah
+    Up early  Vera
+    Purse     2 of 6 coins. lend NAME (1), persuade NAME (2), chalk TILT (3), next
+    """
+}
