@@ -268,3 +268,66 @@ test "so does one who saved a year of a longer term, even with more collisions" 
       + "You leave 40 of the 40 tilting right. "
       + "Nobody remembers that there was a warden. They say it has always been done this way."
 }
+
+test "the last report of three years ends with the term's figures, and stays on show" {
+  var tries = played(4, 3, ["next 40", "next 4", "", "next 40", "next 4", "", "next 40", "next 4"])
+  expect reply(edit tries, "next")
+    == `There are no weeks left. Type "look" for the report, or "quit".`
+  expect reply(edit tries, "lend ada") == "There's nothing to tend until the alley fills again."
+  expect reply(edit tries, "look") == """
+
+    == The warden's report for year 3 ============================================
+               Passings  Collisions  With no warden
+    March           220          47              47  //////
+    April           120           3               3  /
+    May             200           2               2  /
+    June            160           1               1  /
+    July            120           2               2  /
+    August            0           0               0
+    September       120          20              20  ///
+    October         160           2               2  /
+    November        480           0               0
+
+    Early     RRRRRRRRRRRRRRRRRRRR  settled on tilting right (20 of 20)
+    Late      RRRRRRRRRRRRRRRRRRRR  settled on tilting right (20 of 20)
+
+    Most copied  Bram, Jonah, Otto, Ugo and Gwen, 3 times
+    Most soaked  Edith, the ward sister, 13 times
+    Forecasts    right in 20 weeks of 36
+
+    In the big rains, 100% of passings were dry, and 95% makes a good year. With
+    no warden, in the same weather, it would have been 100%.
+    Not one wet collar. People bring their children to watch.
+
+    == The end of your term ======================================================
+    You had 1 good year out of 3, and 585 collisions, against 585 with no warden.
+    You leave 40 of the 40 tilting right.
+    The parish gives you an umbrella with your name on it, nearly spelled right.
+
+    Your term is over. You can still ask why, or type "quit".
+    """
+}
+
+test "a split alley keeps whichever ending it earns" {
+  var tries = played(2197, 1, ["lend sam", "next 40"])
+  expect reply(edit tries, "next 4").ends_with("""
+    Early     LLLLLLLLLLLLLlllllll  settled on tilting left (20 of 20)
+    Late      RRRRRRRRRRRRRRrrrrrr  settled on tilting right (20 of 20)
+
+    Most copied  Ada, the baker, 5 times
+    Most soaked  Ada, the baker, 12 times
+    Forecasts    right in 23 weeks of 36
+
+    In the big rains, 95% of passings were dry, and 95% makes a good year. With no
+    warden, in the same weather, it would have been 95%.
+    Most passings were dry, but the alley is still split. That is no custom yet.
+
+    == The end of your term ======================================================
+    You had 1 good year out of 1, and 108 collisions, against 140 with no warden.
+    You leave 20 of the 40 tilting left.
+    Nobody remembers that there was a warden. They say it has always been done
+    this way.
+
+    Your term is over. You can still ask why, or type "quit".
+    """)
+}

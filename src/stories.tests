@@ -1,6 +1,6 @@
 import ./calendar { Date, Week, first_week }
 import ./dice { Seed }
-import ./helpers { between, one_line, reply }
+import ./helpers { between, one_line, played, reply }
 import ./history { Crowd }
 import ./tries { Tries }
 import ./umbrella { Tilt }
@@ -181,4 +181,102 @@ test "who and persuade tell of someone's habit in the warden's own alley" (seed:
       )
     }
   }
+}
+
+test "a persuaded regular's collisions are listed, and her new habit is traced" {
+  var tries = played(11, 1, ["n 3", "persuade vera", "lend jonah", "chalk left", ""])
+  expect reply(edit tries, "collisions") == """
+    The collisions in week 4 of March, year 1:
+      #165 Mon morning: Vera (left) met Tilda (right)
+      #186 Tue morning: Vera (left) met Femi (right)
+      #220 Wed morning: Vera (left) met Edith (right)
+      #238 Wed evening: Vera (left) met Cleo (right)
+      #282 Thu evening: Vera (left) met Kit (right)
+    """
+  expect reply(edit tries, "who vera") == """
+    Vera, the magistrate, is 153 cm tall and stubborn, and takes the early train.
+    Vera tilts right, with confidence 4 of 9, but would go back to tilting left in
+    a drought.
+      - Vera was soaked by Kit on Thu 25 March (#282), and copied Kit.
+      - Kit was soaked by Nadia on Thu 4 March (#26), and copied Edith, who passed
+        Bram dry (#29).
+      - Edith was tilting right before you came.
+    """
+  expect reply(edit tries, "why #150") == """
+    #150, on the evening of Mon 15 March, in the early crowd: Tilda (175 cm,
+    tilting right) met Lena (167 cm, tilting right). Side by side they needed 180
+    cm, and the alley has 185. They passed dry.
+
+    Why Tilda was tilting right:
+      - Tilda was soaked by Rosa on Thu 11 March (#88), and copied Rosa.
+      - Rosa was tilting right before you came.
+
+    Why Lena was tilting right:
+      - Lena was soaked by Dev on Thu 4 March (#22), and copied Quinn, who passed
+        Greta dry (#23).
+      - Quinn was tilting right before you came.
+    """
+}
+
+test "stories tell of a drought, the wall, a winter and another town" {
+  var tries = played(1, 2, ["next 24"])
+  expect reply(edit tries, "who kit") == """
+    Kit, the bicycle mender, is 171 cm tall and steady, and takes the early train.
+    Kit tilts left, with confidence 0 of 9.
+      - Kit was tilting left before you came.
+    """
+  expect reply(edit tries, "who wilf") == """
+    Wilf, the crossword setter, is 168 cm tall and pliable, and takes the late
+    train. Wilf ducks, with confidence 0 of 9.
+      - Wilf went back to it in the dry week 3 of July, year 1.
+      - Wilf was ducking before you came.
+    """
+
+  for line in ["chalk left", "next"] { _ = reply(edit tries, line) }
+  expect reply(edit tries, "who wilf") == """
+    Wilf, the crossword setter, is 168 cm tall and pliable, and takes the late
+    train. Wilf tilts left, with confidence 2 of 9, but would go back to ducking
+    in a drought.
+      - Wilf was soaked by June on Thu 4 September (#799), and read your chalk on
+        the wall.
+    """
+  expect reply(edit tries, "who umar") == """
+    Umar, the architect, is 179 cm tall and steady, and takes the late train. Umar
+    tilts left, with confidence 3 of 9, but would go back to tilting right in a
+    drought.
+      - Umar was soaked by Lars on Fri 5 September (#811), and read your chalk on
+        the wall.
+    """
+
+  for line in ["next 40", "next 4", ""] { _ = reply(edit tries, line) }
+  expect reply(edit tries, "who olga") == """
+    Olga, the ferry pilot, is 176 cm tall and stubborn, and takes the late train.
+    Olga tilts right, with confidence 7 of 9.
+      - Olga brought it from another town in the spring of year 2.
+    """
+  expect reply(edit tries, "who kit") == """
+    Kit, the bicycle mender, is 171 cm tall and steady, and takes the early train.
+    Kit tilts left, with confidence 4 of 9.
+      - Kit was tilting left before you came.
+    """
+  expect reply(edit tries, "who wilf") == """
+    Wilf, the crossword setter, is 168 cm tall and pliable, and takes the late
+    train. Wilf ducks, with confidence 2 of 9.
+      - Wilf went back to it in the winter before year 2.
+      - Wilf was ducking before you came.
+    """
+  expect reply(edit tries, "why") == """
+    #838, on the morning of Tue 16 September of year 1, in the late crowd: Hana
+    (161 cm, tilting right) met Wilf (168 cm, tilting left). Side by side they
+    needed 200 cm, and the alley has 185. One canopy was 7 cm above the other, and
+    it takes 40 to clear. Both were soaked.
+
+    Why Hana was tilting right:
+      - Hana went back to it in the dry week 2 of September, year 1.
+      - Hana was tilting right before you came.
+
+    Why Wilf was tilting left:
+      - Wilf was soaked by June on Thu 4 September of year 1 (#799), and read your
+        chalk on the wall.
+    """
 }

@@ -19,10 +19,26 @@ test "a persuaded regular is shown on the early train, wherever you look" {
 }
 
 test "a borrower whose habit worked is copied" {
-  var tries = played(1, 2, ["lend ada", "next"])
-  expect one_line(reply(edit tries, "who sam")).contains("copied Ada, who passed Femi dry (#27)")
-  expect one_line(reply(edit tries, "why 27"))
-    .contains("Ada (158 cm, tilting left, narrow umbrella)")
+  var tries = played(1, each(1, 2), ["lend ada", "next"])
+  expect reply(edit tries, "why 27") == """
+    #27, on the morning of Wed 3 March, in the early crowd: Ada (158 cm, tilting
+    left, narrow umbrella) met Femi (182 cm, tilting left). Side by side they
+    needed 160 cm, and the alley has 185. They passed dry.
+
+    Why Ada was tilting left:
+      - Ada was tilting left before you came.
+
+    Why Femi was tilting left:
+      - Femi was tilting left before you came.
+    """
+  expect reply(edit tries, "who sam") == """
+    Sam, the night porter, is 172 cm tall and steady, and takes the early train.
+    Sam tilts left, with confidence 2 of 9, but would go back to lifting in a
+    drought.
+      - Sam was soaked by Priya on Wed 3 March (#25), and copied Ada, who passed
+        Femi dry (#27).
+      - Ada was tilting left before you came.
+    """
 }
 
 fn needed_a_loan(met: Encounter) -> Bool {
