@@ -2,6 +2,7 @@
 import ./alley { Alley }
 import ./calendar { week_after, weeks_in_year }
 import ./cast { capitalized }
+import ./history { count_collisions }
 import ./page { Page }
 import ./plan
 import ./report
@@ -84,9 +85,8 @@ spec fn covers(figures: Outcome, alley: Alley, weeks: Int) -> Bool {
 fn outcome(alley: Alley, weeks: Size) -> Outcome {
   claim covers(result, alley, weeks)
 
-  end = week_after(weeks)
   Outcome {
-    collisions: alley.history.encounters.count(met => not met.is_dry and met.scene.date.week < end),
+    collisions: count_collisions(alley.history.encounters, end: week_after(weeks)),
     scores: List.filled_by(weeks / weeks_in_year, past => report.score(alley, past + 1)),
   }
 }

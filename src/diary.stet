@@ -2,7 +2,7 @@
 import ./alley { Alley, Spring, confident }
 import ./cast { capitalized, full_confidence }
 import ./game { Game, WeekLog }
-import ./history { Crowd, Encounter, Habit }
+import ./history { Crowd, Encounter, Habit, count_collisions }
 import ./page { Page, names }
 import ./stories
 import ./umbrella { Tilt }
@@ -145,7 +145,7 @@ table dry_remark(weeks_in_a_row: Int) -> Str {
 
 fn wet_day(edit page: Page, day: Day, of_week: [Encounter]) {
   encounters = of_week.filter(encounter => encounter.scene.date.weekday == day.weekday)
-  collisions = encounters.count(encounter => not encounter.is_dry)
+  collisions = count_collisions(encounters)
   outcome = if collisions == 0 {
     "all {encounters.size} passings dry"
   } else {

@@ -132,6 +132,13 @@ pub spec fn Encounter.soaked(self, person: Person) -> Bool {
   not @is_dry and (@first.person == person or @second.person == person)
 }
 
+// Counts the encounters that weren't dry, or with an `end`, just those of the weeks before it.
+pub fn count_collisions(encounters: [Encounter], end: Week? = none) -> Int {
+  encounters.count(
+    met => not met.is_dry and (if end is some(week) { met.scene.date.week < week } else { true })
+  )
+}
+
 pub fn History.new() -> History { History {} }
 
 pub fn Part.opposite(self) -> Part {

@@ -4,7 +4,7 @@ import ./calendar { Month, Week, Year, weeks_in_year }
 import ./cast { Person }
 import ./diary
 import ./game { Game }
-import ./history { Encounter, History }
+import ./history { Encounter, History, count_collisions }
 import ./page { Page, names }
 import ./umbrella { Tilt }
 import ./weather
@@ -12,10 +12,7 @@ import ./weather
 data Tally { passings: Int, collisions: Int }
 
 fn tally(encounters: [Encounter]) -> Tally {
-  Tally {
-    passings: encounters.size,
-    collisions: encounters.count(encounter => not encounter.is_dry),
-  }
+  Tally { passings: encounters.size, collisions: count_collisions(encounters) }
 }
 
 // This rounds down, so that 100 means that nobody was soaked.

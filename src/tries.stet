@@ -4,6 +4,7 @@ import ./alley { Spring }
 import ./calendar { Week, Year }
 import ./dice { Seed }
 import ./game { Game, Stage, WeekLog }
+import ./history { count_collisions }
 import ./plan { Move }
 import ./umbrella { Tilt }
 import ./warden
@@ -122,7 +123,7 @@ pub fn Tries.pass_winter(edit self) -> Spring {
 pub fn Tries.count(self) -> Int { @kept.size + 1 }
 
 pub fn Tries.present_try(self) -> Try {
-  collisions = @game.alley.history.encounters.count(encounter => not encounter.is_dry)
+  collisions = count_collisions(@game.alley.history.encounters)
   Try { moves: @moves, week: @game.week, stage: @game.stage, collisions }
 }
 
