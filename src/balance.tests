@@ -1,7 +1,7 @@
 // Checks that the game is worth playing: the alley needs a warden, and each of the warden's
 // measures helps. The wardens here go only by what a player is shown.
+import ./figures
 import ./game { Game }
-import ./report
 import ./warden { Order }
 
 type Measure = chalk | persuade | lend
@@ -51,14 +51,14 @@ fn scores(measures: [Measure]) -> List<Int> {
         _ = game.play_week()
       }
 
-      results.push(report.score(game.alley, year))
+      results.push(figures.score(game.alley, year))
     }
   }
 
   results
 }
 
-fn good_years(results: [Int]) -> Int { results.count(score => score >= report.good_score) }
+fn good_years(results: [Int]) -> Int { results.count(score => score >= figures.good_score) }
 
 test "each measure, used alone, keeps more people dry in the big rains" {
   idle = scores([]).sum()

@@ -1,11 +1,9 @@
 // Sets the tries beside one another.
-import ./alley { Alley }
-import ./calendar { week_after, weeks_in_year }
+import ./calendar { week_after }
 import ./cast { capitalized }
-import ./history { count_collisions }
+import ./figures { Figures, covers }
 import ./page { Page }
 import ./plan
-import ./report
 import ./tries { Tries, Try }
 import ./warden { Order }
 
@@ -30,18 +28,15 @@ fn summary(number: Int, attempt: Try) -> Text {
   "Try {number}: {place}; {orders}, {attempt.collisions.with_noun("collision", "collisions")}"
 }
 
-// How an alley fared. The scores are November's, for each year.
-data Outcome { collisions: Int, scores: List<Int> }
-
 // A week in which two tries' orders differ.
 data Difference { weeks_before: Size, ours: List<Order>, theirs: List<Order> }
 
 // Covers the weeks that both tries have finished. Ours is the present try.
 data Comparison {
   weeks: Size,
-  ours: Outcome,
-  theirs: Outcome,
-  untended: Outcome,
+  ours: Figures,
+  theirs: Figures,
+  untended: Figures,
   differences: List<Difference>,
 }
 
@@ -66,28 +61,10 @@ fn compare(tries: Tries, other: Try) -> Comparison {
   their_game = plan.replay(tries.game.seed, tries.game.last_year, other.moves)
   Comparison {
     weeks,
-    ours: outcome(tries.game.alley, weeks),
-    theirs: outcome(their_game.alley, weeks),
-    untended: outcome(tries.game.untended, weeks),
+    ours: Figures.new(tries.game.alley, weeks),
+    theirs: Figures.new(their_game.alley, weeks),
+    untended: Figures.new(tries.game.untended, weeks),
     differences,
-  }
-}
-
-// It has the collisions of just the term's first `weeks`, and a score for each whole year of them.
-spec fn covers(figures: Outcome, alley: Alley, weeks: Int) -> Bool {
-  figures.scores.size == weeks / 36
-    and figures.collisions == alley.history.encounters.count(met => {
-      week = met.scene.date.week
-      not met.is_dry and (week.year - 1) * 36 + week.number < weeks
-    })
-}
-
-fn outcome(alley: Alley, weeks: Size) -> Outcome {
-  claim covers(result, alley, weeks)
-
-  Outcome {
-    collisions: count_collisions(alley.history.encounters, end: week_after(weeks)),
-    scores: List.filled_by(weeks / weeks_in_year, past => report.score(alley, past + 1)),
   }
 }
 
@@ -102,12 +79,6 @@ pub fn show(edit page: Page, tries: Tries, number: Int, other: Try) {
   page.say("Try {number}: {theirs.words()}")
   for week in differences { show_orders(edit page, week.weeks_before, week.theirs) }
   page.say("With no warden: {untended.words()}")
-}
-
-fn Outcome.words(self) -> Text {
-  collisions = @collisions.with_noun("collision", "collisions")
-  if @scores.is_empty() { return collisions }
-  "{collisions}; scores {@scores.map(score => "{score}%").join(", ")}"
 }
 
 fn show_orders(edit page: Page, weeks_before: Size, orders: [Order]) {

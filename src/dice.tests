@@ -1,7 +1,7 @@
 import ./cast { Person }
+import ./figures
 import ./helpers { reply }
 import ./history { History }
-import ./report
 import ./tries { Tries }
 
 // Changes with any encounter's people or outcome, and with anyone's change of tilt or its week.
@@ -33,7 +33,7 @@ test "a seed and the same lines give the game that they always gave" {
     for line in [order, "next"] { _ = reply(edit tries, line) }
     purses.add("{tries.game.coins}")
     if tries.game.stage != :tending {
-      scores.push(report.score(tries.game.alley, tries.game.week.year))
+      scores.push(figures.score(tries.game.alley, tries.game.week.year))
     }
   }
 

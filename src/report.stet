@@ -3,40 +3,11 @@ import ./alley { Alley, regular_count }
 import ./calendar { Month, Week, Year, weeks_in_year }
 import ./cast { Person }
 import ./diary
+import ./figures { Figures, good_score, in_month, in_year, score }
 import ./game { Game }
-import ./history { Encounter, History, count_collisions }
 import ./page { Page, names }
 import ./umbrella { Tilt }
 import ./weather
-
-data Tally { passings: Int, collisions: Int }
-
-fn tally(encounters: [Encounter]) -> Tally {
-  Tally { passings: encounters.size, collisions: count_collisions(encounters) }
-}
-
-// This rounds down, so that 100 means that nobody was soaked.
-fn Tally.percent_dry(self) -> Int {
-  if @collisions == 0 { 100 } else { (@passings - @collisions) * 100 / @passings }
-}
-
-fn in_year(history: History, year: Year) -> [Encounter] {
-  start = history.encounters.partition_point(encounter => encounter.scene.date.week.year < year)
-  end = history.encounters.partition_point(encounter => encounter.scene.date.week.year <= year)
-  history.encounters[start..end]
-}
-
-fn in_month(alley: Alley, year: Year, month: Month) -> Tally {
-  tally(
-    in_year(alley.history, year).filter(encounter => encounter.scene.date.week.month() == month)
-  )
-}
-
-// The percentage of the big rains' passings that were dry, which is what a year is judged by.
-pub fn score(alley: Alley, year: Year) -> Int { in_month(alley, year, :november).percent_dry() }
-
-// A score this high makes a good year.
-pub const good_score = 95
 
 table Verdict | words: Str {
   spotless    | "Not one wet collar. People bring their children to watch."
@@ -101,10 +72,10 @@ fn chart(edit page: Page, game: Game) {
   for month in Month.all {
     tended = months[Int(month)]
     untended = in_month(game.untended, game.week.year, month)
-    figures =
+    columns =
       column(tended.passings, 9) + column(tended.collisions, 12) + column(untended.collisions, 16)
     bar = "/".repeat(tended.collisions.ceil_div(collisions_per_mark))
-    page.line("{month.title.pad_end(10)}{figures}  {bar}".trim_end())
+    page.line("{month.title.pad_end(10)}{columns}  {bar}".trim_end())
   }
 }
 
@@ -153,18 +124,6 @@ table times(count: Int) -> Text {
   else => "{count} times"
 }
 
-// How an alley fared, with a score for each year.
-data Term { scores: List<Int>, collisions: Int }
-
-fn term_of(alley: Alley, years: Year) -> Term {
-  Term {
-    scores: List.filled_by(years, past => score(alley, past + 1)),
-    collisions: tally(alley.history.encounters).collisions,
-  }
-}
-
-fn Term.good_years(self) -> Int { @scores.count(it => it >= good_score) }
-
 table Ending | words: Str {
   tradition  | "Nobody remembers that there was a warden. They say it has always been done this way."
   needless   | "The parish is delighted, though it does wonder what you were for."
@@ -172,7 +131,7 @@ table Ending | words: Str {
   builder    | "The parish thanks you, and asks a builder about widening the alley."
 }
 
-fn ending(tended: Term, untended: Term) -> Ending {
+fn ending(tended: Figures, untended: Figures) -> Ending {
   require tended.scores.size == untended.scores.size
 
   // A warden who turned a bad year into a good one is never asked what they were for.
@@ -196,8 +155,8 @@ fn ending(tended: Term, untended: Term) -> Ending {
 
 fn farewell(edit page: Page, game: Game) {
   years = game.last_year
-  tended = term_of(game.alley, years)
-  untended = term_of(game.untended, years)
+  tended = Figures.new(game.alley, game.weeks_finished())
+  untended = Figures.new(game.untended, game.weeks_finished())
   tilt = game.alley.commonest_tilt()
   page.heading("The end of your term")
   page.say(

@@ -1,12 +1,7 @@
 import ./dice { Seed }
 import ./game { WeekLog }
 import ./helpers { between, one_line, played, prose, reply }
-
-test "a score is rounded down, so one collision spoils 100" {
-  expect Tally { passings: 600, collisions: 1 }.percent_dry() == 99
-  expect Tally { passings: 600, collisions: 600 }.percent_dry() == 0
-  expect Tally { passings: 0, collisions: 0 }.percent_dry() == 100
-}
+import ./history { History }
 
 test "an award names everyone who ties, and nobody if there's nothing to count" {
   var page = Page.new()
