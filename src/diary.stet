@@ -146,14 +146,14 @@ table dry_remark(weeks_in_a_row: Int) -> Str {
 fn wet_day(edit page: Page, day: Day, of_week: [Encounter]) {
   encounters = of_week.filter(encounter => encounter.scene.date.weekday == day.weekday)
   collisions = count_collisions(encounters)
-  outcome = if collisions == 0 {
+  passings = if collisions == 0 {
     "all {encounters.size} passings dry"
   } else {
     "{collisions.with_noun("collision", "collisions")} in {encounters.size} passings"
   }
 
   delay = if day.is_delayed { "; a DELAY mixed the crowds" } else { "" }
-  page.line("  {day.weekday.title}  {day.sky.name.pad_end(10)}{outcome}{delay}")
+  page.line("  {day.weekday.title}  {day.sky.name.pad_end(10)}{passings}{delay}")
 }
 
 // Lists the owners of these habits, with a line for each tilt.

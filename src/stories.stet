@@ -39,7 +39,7 @@ pub fn collisions(edit page: Page, history: History) {
 pub fn encounter(edit page: Page, history: History, id: EncounterId, this_year: Year) {
   met = history.encounters[id]
   page.say(
-    "{tag(id)}, {setting(met.scene, this_year)}: {portrait(met.first)} met {portrait(met.second)}. {outcome(met)}"
+    "{tag(id)}, {setting(met.scene, this_year)}: {portrait(met.first)} met {portrait(met.second)}. {explain_fit(met)}"
   )
   for walker in [met.first, met.second] {
     page.line()
@@ -62,7 +62,7 @@ fn portrait(walker: Walker) -> Text {
   "{walker.person.title()} ({walker.stance.height} cm, {walker.stance.tilt.doing}{loan})"
 }
 
-fn outcome(met: Encounter) -> Text {
+fn explain_fit(met: Encounter) -> Text {
   width = width_needed(met.first.stance, met.second.stance)
   gap = height_gap(met.first.stance, met.second.stance)
   across = "Side by side they needed {width} cm, and the alley has {alley_width}."

@@ -112,7 +112,7 @@ pub fn carry_out(order: Order, edit alley: Alley) {
 pub fn Receipt.words(self, alley: Alley, week: Week) -> Text {
   match self {
     :given(order, coins_left) =>
-      "{order.outcome(alley, week)} That leaves {coins_left.with_noun("coin", "coins")}."
+      "{order.announcement(alley, week)} That leaves {coins_left.with_noun("coin", "coins")}."
     :refused(_, refusal) => refusal.words()
   }
 }
@@ -145,7 +145,7 @@ pub fn Order.words(self) -> Text {
   }
 }
 
-fn Order.outcome(self, alley: Alley, week: Week) -> Text {
+fn Order.announcement(self, alley: Alley, week: Week) -> Text {
   match self {
     :lend(person) => "{person.title()} borrows a narrow umbrella for {span(loan_weeks, week)}."
     :chalk(tilt) => "You chalk {tilt.name.upper_ascii()} on the wall. It'll last the week."
