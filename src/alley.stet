@@ -5,7 +5,7 @@ import random { Rng }
 import ./calendar { Date, Week, first_week, weeks_in_month }
 import ./cast { Confidence, Person, full_confidence }
 import ./dice { Seed }
-import ./history { Crowd, Encounter, HabitId, History, Hour, Lull, Part, Scene }
+import ./history { Crowd, Encounter, EncounterId, HabitId, History, Hour, Lull, Part, Scene }
 import ./umbrella { Stance, Tilt, Umbrella, fit }
 import ./weather { Day, Weather }
 
@@ -313,26 +313,50 @@ fn walking_order(edit rng: Rng) -> List<Int> {
   seats
 }
 
-// Sends a crowd through the alley in pairs. If there's one left over, they have it to themselves.
+// Sends a crowd through the alley, and has them learn from how it went.
 fn Alley.walk(edit self, scene: Scene, order: [Int], edit rng: Rng) {
   proved require @dry_weeks == 0
   claim @has_only_learned_since(old self)
 
   walkers = order.map(seat => @regulars[seat]).filter(regular => regular.is_in(scene.crowd))
   start = @history.encounters.size
+  @meet_in_pairs(scene, walkers)
+  Results { successes, soakings } = results_since(@history, start)
+  @reward(successes)
+  for soaking in soakings {
+    invariant @has_only_learned_since(old self)
+
+    example = @example_for(soaking, walkers, successes, edit rng)
+    glances_at_wall = dice.roll(edit rng, chalk_reading_chance)
+    @recover(soaking, example, reads_chalk: glances_at_wall and scene.chalk is not none)
+  }
+}
+
+// If there's one left over, they have the alley to themselves.
+fn Alley.meet_in_pairs(edit self, scene: Scene, walkers: [Regular]) {
+  proved require @dry_weeks == 0
+  claim @has_only_learned_since(old self)
+
   for pair in walkers.chunks(2) {
     invariant @has_only_learned_since(old self)
 
     [a, b] = pair else continue
     @history.meet(scene, (a.person, a.umbrella()), (b.person, b.umbrella()))
   }
+}
+
+// Those whose habits worked, and those who were soaked. Someone who was saved by a loan is neither.
+data Results { successes: List<Part>, soakings: List<Part> }
+
+fn results_since(history: History, start: EncounterId) -> Results {
+  claim every soaking in result.soakings { soaking.encounter >= start }
 
   var successes = List<Part>(), soakings = List<Part>()
-  for id in start..@history.encounters.size {
+  for id in start..history.encounters.size {
     invariant every soaking in soakings { soaking.encounter >= start }
 
     parts = [Part { encounter: id, side: :first }, Part { encounter: id, side: :second }]
-    encounter = @history.encounters[id]
+    encounter = history.encounters[id]
     if not encounter.is_dry {
       soakings.extend(parts)
     } else if habits_worked(encounter) {
@@ -340,27 +364,7 @@ fn Alley.walk(edit self, scene: Scene, order: [Int], edit rng: Rng) {
     }
   }
 
-  for success in successes {
-    invariant @has_only_learned_since(old self)
-
-    edit regular = @regulars[@seat(@history.walker(success).person)]
-    regular.confidence = min(regular.confidence + 1, full_confidence)
-  }
-
-  for soaking in soakings {
-    invariant @has_only_learned_since(old self)
-
-    soaker = @history.walker(soaking.opposite()).person
-    looked_sure = walkers.any(walker => walker.person == soaker and walker.is_confident())
-    example = if looked_sure or successes.is_empty() {
-      soaking.opposite()
-    } else {
-      dice.pick(edit rng, successes)
-    }
-
-    glances_at_wall = dice.roll(edit rng, chalk_reading_chance)
-    @recover(soaking, example, reads_chalk: glances_at_wall and scene.chalk is not none)
-  }
+  Results { successes, soakings }
 }
 
 // A pass that needed a narrow umbrella teaches nobody anything.
@@ -369,6 +373,36 @@ pub fn habits_worked(encounter: Encounter) -> Bool {
     Stance { ..encounter.first.stance, umbrella: :ordinary },
     Stance { ..encounter.second.stance, umbrella: :ordinary },
   )
+}
+
+fn Alley.reward(edit self, successes: [Part]) {
+  proved require @dry_weeks == 0
+  claim @has_only_learned_since(old self)
+
+  for success in successes {
+    invariant @has_only_learned_since(old self)
+
+    edit regular = @regulars[@seat(@history.walker(success).person)]
+    regular.confidence = min(regular.confidence + 1, full_confidence)
+  }
+}
+
+// Whom someone who was soaked would copy. The walkers are as they set out, so a soaker who was
+// confident then still counts, though the same collision may have shaken them since.
+fn Alley.example_for(
+  self,
+  soaking: Part,
+  walkers: [Regular],
+  successes: [Part],
+  edit rng: Rng,
+) -> Part {
+  soaker = @history.walker(soaking.opposite()).person
+  looked_sure = walkers.any(walker => walker.person == soaker and walker.is_confident())
+  if looked_sure or successes.is_empty() {
+    soaking.opposite()
+  } else {
+    dice.pick(edit rng, successes)
+  }
 }
 
 // A soaking costs confidence. Someone shaken may follow the wall, and someone who has no confidence
