@@ -326,6 +326,9 @@ fn Alley.walk(edit self, scene: Scene, order: [Int], edit rng: Rng) {
   for soaking in soakings {
     invariant @has_only_learned_since(old self)
 
+    // Both are drawn for every soaking, even if the wall is bare or the example won't be copied.
+    // Skipping a draw would shift the rest of the day's dice, and so change the game that a seed
+    // gives.
     example = @example_for(soaking, walkers, successes, edit rng)
     glances_at_wall = dice.roll(edit rng, chalk_reading_chance)
     @recover(soaking, example, reads_chalk: glances_at_wall and scene.chalk is not none)
@@ -568,6 +571,8 @@ pub fn Alley.pass_winter(edit self, march: Week) -> Spring {
         and @regulars[at].person != successor(regular.person, leavers, strangers)
     }
 
+    // Every seat gets a roll, even if its owner is leaving or lacks the confidence. Skipping one
+    // would hand it to the next seat, and so change the game that a seed gives.
     takes_root = dice.roll(edit roots, rooting_chance) and regular.confidence == full_confidence
     if leavers.find(regular.person) is some(place) {
       regular = newcomer(edit @history, strangers[place], train, tilt, march)

@@ -1,5 +1,8 @@
 // All of the game's chance. Each purpose has its own dice for each week, so a roll that's made or
 // skipped for one purpose never shifts another's. A day's commute is one purpose, for both crowds.
+//
+// Within a purpose, though, each roll depends on how many came before it. Players replay their
+// games from a seed, so never add, skip or reorder a roll, even if its result goes unused.
 import random { Rng }
 import ./calendar { Week, Weekday, weeks_in_year }
 
