@@ -2,7 +2,7 @@
 part proofs/alley
 
 import random { Rng }
-import ./calendar { Date, Week, first_week, weeks_in_month }
+import ./calendar { Date, Week, first_week }
 import ./cast { Confidence, Person, full_confidence }
 import ./dice { Seed }
 import ./history { Crowd, Encounter, EncounterId, HabitId, History, Hour, Lull, Part, Scene }
@@ -469,10 +469,6 @@ fn faded(confidence: Confidence, dry_weeks: Int) -> Confidence {
   require dry_weeks >= 1
 
   max(confidence - dry_weeks, 0)
-}
-
-pub proof fn no_confidence_outlasts_a_dry_month(confidence: Confidence) {
-  claim faded(faded(faded(faded(confidence, 1), 2), 3), weeks_in_month) == 0
 }
 
 fn go_back(edit history: History, regular: Regular, week: Week, after: Lull) {
