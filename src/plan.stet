@@ -32,13 +32,18 @@ pub spec fn fresh_game(seed: Seed, years: Year, moves: [Move]) -> Game? {
   }
 
   // The wall is bare until a week's orders begin.
-  claim if result is some(game) and moves.last() is not some(:order(_)) { game.alley.chalk is none }
+  claim if result is some(game) and is_between_weeks(moves) { game.alley.chalk is none }
 
   last = moves.last() else return known_start(seed, years)
   known_after(try fresh_game(seed, years, moves[..moves.size - 1]), last)
 }
 
-// A proof reads an optional result as none if the call doesn't return.
+// These look as if they could never return none, but `fresh_game` needs them. `Game.new` and
+// `after` are ordinary code, which may panic or run out of memory, and inside a recursive spec
+// function the prover won't suppose that such a call returns. It does read an ordinary function's
+// optional result as none when the call doesn't return. So these wrappers give `fresh_game` a value
+// for any moves, even an order that would be refused, and let proofs use the real game's code
+// wherever there's a game.
 fn known_start(seed: Seed, years: Year) -> Game? { Game.new(seed, years) }
 fn known_after(game: Game, move: Move) -> Game? { after(game, move) }
 
@@ -65,9 +70,12 @@ pub spec fn begins_with(moves: [Move], start: [Move]) -> Bool {
   start.size <= moves.size and moves[..start.size] == start
 }
 
+// These moves don't end in an order, so any week that comes next has had none yet.
+pub spec fn is_between_weeks(moves: [Move]) -> Bool { moves.last() is not some(:order(_)) }
+
 // The moves began with these, which stop before a week's orders, as they do after going back.
 pub spec fn is_earlier_start(start: [Move], moves: [Move]) -> Bool {
-  begins_with(moves, start) and start.last() is not some(:order(_))
+  begins_with(moves, start) and is_between_weeks(start)
 }
 
 pub spec fn as_moves(orders: [Order]) -> [Move] { orders.map(order => Move.order(order)) }
@@ -89,7 +97,7 @@ pub fn rewound(moves: [Move], weeks: Int) -> [Move] {
   claim weeks_in(result) == max(weeks_in(moves) - weeks, 0)
 
   // It ends before the week's orders, and after any winter that led to the week.
-  claim result.is_empty() or result[result.size - 1] is not :order(_)
+  claim is_between_weeks(result)
   claim if 0 < result.size < moves.size { moves[result.size] != :winter }
 
   var end = moves.size, undone = 0

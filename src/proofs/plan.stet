@@ -58,7 +58,7 @@ pub proof fn the_week_comes_next(game: Game, start: [Move], moves: [Move]) {
 }
 
 proof fn no_orders_yet(seed: Seed, years: Year, moves: [Move]) {
-  require is_playable(seed, years, moves) and moves.last() is not some(:order(_))
+  require is_playable(seed, years, moves) and is_between_weeks(moves)
   claim orders_in(moves, weeks_in(moves)).is_empty()
 
   if moves.last() == :winter { no_orders_yet(seed, years, moves[..moves.size - 1]) }
