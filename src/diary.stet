@@ -156,11 +156,16 @@ fn wet_day(edit page: Page, day: Day, of_week: [Encounter]) {
   page.line("  {day.weekday.title}  {day.sky.name.pad_end(10)}{passings}{delay}")
 }
 
-// Lists the owners of these habits, with a line for each tilt.
+// Lists the owners of one week's new habits, with a line for each tilt.
 fn changes(edit page: Page, habits: [Habit]) {
   for tilt in Tilt.all {
     takers = habits.filter(habit => habit.tilt == tilt)
     if takers.is_empty() { continue }
+
+    // The first person speaks for the whole line, since these habits all come from one week. In a
+    // dry week people only go back to their old ways, and in a wet one they only copy or read the
+    // wall. See `Alley.pass_week`. A winter's changes are recorded before the next week's log
+    // begins.
     verb = if takers[0].source is :resumed(_, _) { "Went back to" } else { "Took to" }
     page.say("{verb} {tilt.doing}: {names(takers.map(habit => habit.person))}.", label: "  ")
   }
