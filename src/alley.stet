@@ -324,8 +324,6 @@ fn Alley.walk(edit self, scene: Scene, order: [Int], edit rng: Rng) {
   Results { successes, soakings } = results_since(@history, start)
   @reward(successes)
   for soaking in soakings {
-    invariant @has_only_learned_since(old self)
-
     // Both are drawn for every soaking, even if the wall is bare or the example won't be copied.
     // Skipping a draw would shift the rest of the day's dice, and so change the game that a seed
     // gives.
@@ -341,8 +339,6 @@ fn Alley.meet_in_pairs(edit self, scene: Scene, walkers: [Regular]) {
   claim @has_only_learned_since(old self)
 
   for pair in walkers.chunks(2) {
-    invariant @has_only_learned_since(old self)
-
     [a, b] = pair else continue
     @history.meet(scene, (a.person, a.umbrella()), (b.person, b.umbrella()))
   }
@@ -356,8 +352,6 @@ fn results_since(history: History, start: EncounterId) -> Results {
 
   var successes = List<Part>(), soakings = List<Part>()
   for id in start..history.encounters.size {
-    invariant every soaking in soakings { soaking.encounter >= start }
-
     parts = [Part { encounter: id, side: :first }, Part { encounter: id, side: :second }]
     encounter = history.encounters[id]
     if not encounter.is_dry {
@@ -383,8 +377,6 @@ fn Alley.reward(edit self, successes: [Part]) {
   claim @has_only_learned_since(old self)
 
   for success in successes {
-    invariant @has_only_learned_since(old self)
-
     edit regular = @regulars[@seat(@history.walker(success).person)]
     regular.confidence = min(regular.confidence + 1, full_confidence)
   }

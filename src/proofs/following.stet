@@ -35,6 +35,8 @@ proof fn an_unchanged_try_repeats_the_week(tries: Tries, theirs: [Move]) {
 
   if applies {
     plan.the_week_comes_next(tries.game, tries.moves, theirs)
+
+    // So these orders are a beginning of the other try's moves, which were all accepted.
     plan.a_beginning_is_playable(tries.game.seed, tries.game.last_year, theirs, planned)
   }
 }

@@ -25,6 +25,7 @@ pub proof fn the_next_order_is_playable(
   spec next = moves + as_moves(orders[..at]) + [:order(orders[at])]
   claim if is_playable(seed, years, planned) { is_playable(seed, years, next) }
 
+  // The orders up to this one are a beginning of them all.
   if is_playable(seed, years, planned) { a_beginning_is_playable(seed, years, planned, next) }
 }
 
